@@ -1,0 +1,104 @@
+// A tuning of the twelve notes, with its locks. Only `shift` changes a pitch, so every drag and
+// retuning keeps the rules that are claimed here.
+import arrays
+import ./intervals { Interval, Offsets, excess, fifth }
+import ./notes { Note }
+
+// This is just under a quarter tone, so no key can be tuned past the next one.
+pub const max_offset = 1440
+
+// When a fifth is this narrow, its two notes are elbow to elbow at the table.
+pub const narrowest_fifth = -1080
+
+// No move can be longer than this, from one end of a note's range to the other.
+pub type Distance = Int where -2 * max_offset <= it <= 2 * max_offset
+
+// Says for each note whether it's among those that move together.
+pub type Party = [Bool; 12]
+
+// A lock remembers the error that its interval had when it was locked.
+pub data Lock { interval: Interval, error: Int }
+
+pub type Tuning { pub readonly offsets: Offsets, pub readonly locks: List<Lock> }
+  claim is_playable(@offsets)
+  // Locked intervals never move.
+  claim every lock in @locks { lock.interval.error(@offsets) == lock.error }
+
+pub fn is_playable(offsets: Offsets) -> Bool {
+  offsets.all(offset => -max_offset <= offset <= max_offset)
+    and every root in 0..12 { fifth(root).error(offsets) >= narrowest_fifth }
+}
+
+pub fn Tuning.equal() -> Tuning { Tuning { offsets: [0; 12], locks: [] } }
+
+pub fn Tuning.from_offsets(offsets: Offsets) -> Tuning? {
+  if is_playable(offsets) { Tuning { offsets, locks: [] } } else { none }
+}
+
+pub fn Tuning.error(self, interval: Interval) -> Int { interval.error(@offsets) }
+
+// The errors of the twelve fifths, from C–G round to F–C.
+pub fn Tuning.adjustments(self) -> List<Int> {
+  claim result.size == 12 and every root in 0..12 { result[root] == @error(fifth(root)) }
+
+  // Between them they take away exactly the excess.
+  claim result.sum() == -excess
+
+  List.filled_by(12, root => @error(fifth(root)))
+}
+
+pub fn Tuning.is_locked(self, interval: Interval) -> Bool {
+  @locks.any(lock => lock.interval == interval)
+}
+
+pub fn Tuning.toggle_lock(edit self, interval: Interval) {
+  claim @offsets == old @offsets
+  claim @is_locked(interval) != old @is_locked(interval)
+  claim every lock in old @locks { lock.interval == interval or @locks.has(lock) }
+
+  if @is_locked(interval) {
+    @locks.retain(lock => lock.interval != interval)
+  } else {
+    @locks.push(Lock { interval, error: @error(interval) })
+  }
+}
+
+// Whether the party has both ends of each locked interval, or neither.
+pub fn Tuning.can_move_alone(self, party: Party) -> Bool {
+  @locks.all(lock => party[lock.interval.root] == party[lock.interval.top()])
+}
+
+// The note, and all those that a chain of locks ties to it.
+pub fn Tuning.party_of(self, note: Note) -> Party {
+  claim result[note] and @can_move_alone(result)
+
+  var groups: [Int; 12] = arrays.filled_by(other => other)
+  for lock in @locks {
+    (kept, merged) = (groups[lock.interval.root], groups[lock.interval.top()])
+    groups = arrays.map(groups, group => if group == merged { kept } else { group })
+  }
+
+  party_where(other => groups[other] == groups[note])
+}
+
+pub fn party_where(is_member: fn(Note) -> Bool) -> Party {
+  arrays.filled_by(note => is_member(note))
+}
+
+// Sharpens the party's notes. Returns false, and does nothing, if a lock or a limit is in the way.
+pub fn Tuning.shift(edit self, party: Party, distance: Distance) -> Bool {
+  spec wanted = shifted(old @offsets, party, distance)
+  claim result == (old @can_move_alone(party) and is_playable(wanted))
+  claim @offsets == if result { wanted } else { old @offsets }
+  claim @locks == old @locks
+
+  if not @can_move_alone(party) { return false }
+  offsets = shifted(@offsets, party, distance)
+  if not is_playable(offsets) { return false }
+  @offsets = offsets
+  true
+}
+
+fn shifted(offsets: Offsets, party: Party, distance: Distance) -> Offsets {
+  arrays.filled_by(note => if party[note] { offsets[note] + distance } else { offsets[note] })
+}
