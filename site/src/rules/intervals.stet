@@ -30,6 +30,11 @@ pub fn fifth(root: Note) -> Interval { Interval { root, kind: :fifth } }
 
 pub fn Interval.top(self) -> Note { (@root + @kind.seats) % 12 }
 
+// The fifth or third that two notes make, whichever is lower.
+pub fn between(one: Note, other: Note) -> Interval? {
+  all.first_where(it => (it.root, it.top()) == (one, other) or (it.root, it.top()) == (other, one))
+}
+
 pub fn Interval.name(self) -> Text { "{notes.name(@root)}–{notes.name(@top())}" }
 
 // How many units wider than pure the interval is.
