@@ -1,0 +1,61 @@
+// The changes that someone makes by hand.
+import ./intervals { Interval }
+import ./notes { Note }
+import ./tuning { Distance, Party, Tuning, max_offset }
+
+// A dragged note clicks into place when it comes this near to making an interval pure.
+const snap_distance = 24
+
+// Moves the party as much of the way as the limits allow.
+fn slide(edit tuning: Tuning, party: Party, wanted: Int) {
+  claim tuning.locks == old tuning.locks
+
+  var distance: Distance = wanted.clamp(-2 * max_offset, 2 * max_offset)
+  while distance != 0 {
+    if tuning.shift(party, distance) { return }
+    distance -= distance.sign()
+  }
+}
+
+// Sharpens a note, and any that are locked to it.
+pub fn nudge(edit tuning: Tuning, note: Note, distance: Int) {
+  claim tuning.locks == old tuning.locks
+
+  slide(edit tuning, tuning.party_of(note), distance)
+}
+
+// A pointer can't pick out one unit, so a drag is drawn to where it began, and to wherever one of
+// the intervals that it changes is pure.
+pub fn snapped(tuning: Tuning, note: Note, distance: Int) -> Int {
+  party = tuning.party_of(note)
+  var stops: List<Int> = [0]
+  for interval in intervals.all {
+    if party[interval.root] == party[interval.top()] { continue }
+    error = tuning.error(interval)
+    stops.push(if party[interval.root] { error } else { -error })
+  }
+
+  stops.retain(stop => (stop - distance).abs() <= snap_distance)
+  stops.min_by(stop => (stop - distance).abs()) else distance
+}
+
+// Tunes the upper note to the lower, and moves the lower only if the upper runs out of room.
+pub fn make_pure(edit tuning: Tuning, interval: Interval) -> Bool {
+  claim tuning.locks == old tuning.locks
+  claim if result { tuning.error(interval) == 0 } else { tuning == old tuning }
+
+  var trial = tuning
+  nudge(edit trial, interval.top(), -trial.error(interval))
+  nudge(edit trial, interval.root, trial.error(interval))
+  if trial.error(interval) != 0 { return false }
+  tuning = trial
+  true
+}
+
+// Moves the whole instrument toward concert pitch.
+pub fn restore_pitch(edit tuning: Tuning) {
+  claim tuning.locks == old tuning.locks
+  claim every interval: Interval { tuning.error(interval) == (old tuning).error(interval) }
+
+  slide(edit tuning, [true; 12], -tuning.offsets[notes.note_a])
+}

@@ -1,0 +1,17 @@
+import ./temperaments { Temperament }
+
+expect Temperament.all.map(it => seat(it.tuning())) == [8, 8, 8, none, none, none, none]
+
+test "the wolf can go from any seat to any other, and A stays at concert pitch" {
+  var tuning = each(Temperament.pythagorean, :meantone).tuning()
+  (first, second) = (each(0..12), each(0..12))
+  expect trade_seats(edit tuning, 8, first) and trade_seats(edit tuning, first, second)
+  expect seat(tuning) == second and tuning.offsets[notes.note_a] == 0
+}
+
+test "a locked third keeps the wolf out of its four fifths" {
+  var tuning = Temperament.meantone.tuning()
+  tuning.toggle_lock(Interval { root: 0, kind: :major_third })
+  to = each(0..12)
+  expect trade_seats(edit tuning, 8, to) == (to >= 4)
+}
