@@ -1,0 +1,87 @@
+// Chords, their names, and the error score that a tuning gets for them.
+import ./intervals { Interval }
+import ./notes { KeyNumber, Note }
+import ./tuning { Tuning }
+
+// This many chords count as "just played".
+pub const memory = 12
+
+pub table Quality | label: Str      | suffix: Str {
+  major           | "major"         | ""
+  minor           | "minor"         | "m"
+  open_fifth      | "fifth"         | "5"
+  diminished      | "diminished"    | "°"
+  augmented       | "augmented"     | "+"
+  suspended       | "suspended"     | "sus"
+  seventh         | "seventh"       | "7"
+  minor_seventh   | "minor seventh" | "m7"
+  major_seventh   | "major seventh" | "maj7"
+}
+
+table semitones(quality: Quality) -> List<Int> {
+  :major         => [0, 4, 7]
+  :minor         => [0, 3, 7]
+  :open_fifth    => [0, 7]
+  :diminished    => [0, 3, 6]
+  :augmented     => [0, 4, 8]
+  :suspended     => [0, 5, 7]
+  :seventh       => [0, 4, 7, 10]
+  :minor_seventh => [0, 3, 7, 10]
+  :major_seventh => [0, 4, 7, 11]
+}
+
+pub data Chord { keys: List<KeyNumber> }
+
+// The chord in close position, with its root in the octave below middle C.
+pub fn Chord.on(root: Note, quality: Quality) -> Chord {
+  Chord { keys: semitones(quality).map(step => KeyNumber(notes.tenor_key(root) + step)) }
+}
+
+pub fn Chord.has(self, note: Note) -> Bool { @keys.any(key => notes.of_key(key) == note) }
+
+// Each fifth and third among the chord's notes counts once, however the notes are doubled.
+pub fn Chord.intervals(self) -> List<Interval> {
+  intervals.all.filter(interval => @has(interval.root) and @has(interval.top()))
+}
+
+// The chord's notes, from the bass up.
+fn Chord.notes(self) -> List<Note> {
+  var found = List<Note>()
+  for key in @keys.sorted() {
+    if not found.has(notes.of_key(key)) { found.push(notes.of_key(key)) }
+  }
+
+  found
+}
+
+// The usual symbol, such as "Am7". A chord that has none is named by its notes.
+pub fn Chord.name(self) -> Text {
+  played = @notes()
+  for root in played {
+    for quality in Quality.all {
+      if Chord.on(root, quality).notes().sorted() == played.sorted() {
+        return notes.name(root) + quality.suffix
+      }
+    }
+  }
+
+  played.map(note => notes.name(note)).join("·")
+}
+
+// The error score that the page states. It's the root mean square of the errors of all the fifths
+// and thirds in the chords, rounded down to a whole unit.
+pub fn score(tuning: Tuning, chords: [Chord]) -> Int {
+  heard = intervals_in(chords)
+  if heard.is_empty() { return 0 }
+  (squared_error(tuning, heard) / heard.size).isqrt()
+}
+
+pub fn intervals_in(chords: [Chord]) -> List<Interval> {
+  chords.flat_map(chord => chord.intervals())
+}
+
+pub fn squared_error(tuning: Tuning, heard: [Interval]) -> Int {
+  claim result >= 0
+
+  heard.sum(interval => tuning.error(interval) * tuning.error(interval))
+}
