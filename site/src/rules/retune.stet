@@ -1,0 +1,87 @@
+// The retunings that the page works out by itself.
+//
+// They all go downhill, by moving some set of notes together. The cost is a sum of convex functions
+// of the differences between notes, which is called L♮-convex. So if no set of notes gains by
+// moving one unit, no tuning at all is better (Murota, Discrete Convex Analysis, chapter 7).
+import ./chords { Chord, score, squared_error }
+import ./intervals { Interval, fifth }
+import ./notes
+import ./temperaments { Temperament }
+import ./tuning { Distance, Party, Tuning, party_where }
+
+// There are few runs of neighbors, and moving those gets most of the way quickly.
+const runs_of_neighbors: List<Party> =
+  List.filled_by(12 * 12, run => party_where(note => (note + run) % 12 <= run / 12))
+
+const all_parties: List<Party> =
+  List.filled_by(1 << 12, bits => party_where(note => (bits >> note) & 1 == 1))
+
+// Makes the chords as sweet as the locks allow. Whatever they don't decide is shared out evenly.
+pub fn favor(tuning: Tuning, played: [Chord]) -> Tuning {
+  // The score that the page states never gets worse.
+  claim score(result, played) <= score(tuning, played)
+  claim result.locks == tuning.locks
+
+  settle(tuning, Goal {
+    heard: chords.intervals_in(played),
+    fifths: temperaments.adjustments(:equal),
+  })
+}
+
+// Gets as near to a temperament as the locks allow.
+pub fn approach(tuning: Tuning, temperament: Temperament) -> Tuning {
+  claim result.locks == tuning.locks
+
+  settle(tuning, Goal { heard: [], fifths: temperaments.adjustments(temperament) })
+}
+
+type Goal { heard: List<Interval>, fifths: [Int; 12] }
+
+// The intervals that were heard come first. A tie goes to the tuning that's nearer the goal's
+// fifths, and then to the one that's nearer concert pitch.
+type Cost = (Int, Int, Int)
+
+fn Goal.cost(self, tuning: Tuning) -> Cost {
+  var distance = 0
+  for root, wanted in @fifths {
+    miss = tuning.error(fifth(root)) - wanted
+    distance += miss * miss
+  }
+
+  (squared_error(tuning, @heard), distance, tuning.offsets[notes.note_a].abs())
+}
+
+fn settle(start: Tuning, goal: Goal) -> Tuning {
+  claim squared_error(result, goal.heard) <= squared_error(start, goal.heard)
+  claim result.locks == start.locks
+
+  var search = Search { goal, start, best: start, cost: goal.cost(start) }
+  for step in [256, 64, 16, 4, 1] { search.descend(runs_of_neighbors, step) }
+  for step in [32, 1] { search.descend(all_parties, step) }
+  search.best
+}
+
+type Search { goal: Goal, start: Tuning, best: Tuning, cost: Cost }
+  claim @cost.0 == squared_error(@best, @goal.heard) <= squared_error(@start, @goal.heard)
+  claim @best.locks == @start.locks
+
+// Moves parties up or down by a step, until none of them can lower the cost.
+fn Search.descend(edit self, parties: [Party], step: Distance) {
+  loop {
+    cost_before = @cost
+    for party in parties {
+      while @try_move(party, step) or @try_move(party, -step) {}
+    }
+
+    if @cost == cost_before { return }
+  }
+}
+
+fn Search.try_move(edit self, party: Party, distance: Distance) -> Bool {
+  var trial = @best
+  if not trial.shift(party, distance) { return false }
+  cost = @goal.cost(trial)
+  if cost >= @cost { return false }
+  (@best, @cost) = (trial, cost)
+  true
+}
