@@ -1,0 +1,73 @@
+// Where things are in the picture of the table. Its center is at 0, 0, and angles are in degrees,
+// clockwise from the top.
+import ../rules/intervals { Offsets }
+import ../rules/notes { Note }
+
+pub const picture_size = 730.0
+pub const peg_radius = 178.0
+pub const table_radius = 254.0
+pub const seat_radius = 284.0
+pub const wolf_radius = 314.0
+
+// A note goes clockwise as it's sharpened, so the gap between two notes shows their fifth's width.
+pub const units_per_degree = 60.0
+
+const degrees_per_seat = 30.0
+
+pub data Point { x: F64, y: F64 }
+
+pub fn Point.at(angle: F64, radius: F64) -> Point {
+  Point { x: radius * angle.to_radians().sin(), y: -radius * angle.to_radians().cos() }
+}
+
+pub fn Point.svg(self) -> Text { "{@x.to_fixed(1)} {@y.to_fixed(1)}" }
+
+// The angle of each note.
+pub data Seating { angles: List<F64> }
+
+pub fn Seating.for_offsets(offsets: Offsets) -> Seating {
+  Seating {
+    angles: List.filled_by(
+      12,
+      note => F64(note) * degrees_per_seat + F64(offsets[note]) / units_per_degree,
+    ),
+  }
+}
+
+fn Seating.gap_after(self, note: Note) -> F64 {
+  (@angles[(note + 1) % 12] - @angles[note]).floor_mod(360.0)
+}
+
+// The angle halfway between a note and the fifth above it.
+pub fn Seating.middle(self, root: Note) -> F64 { @angles[root] + @gap_after(root) / 2.0 }
+
+// The table bulges at a wide fifth and is dented at a narrow one, so it's round only if all are
+// equal.
+pub fn Seating.edge(self, root: Note) -> F64 {
+  table_radius + 17.0 * ((@gap_after(root) - degrees_per_seat) / 4.0).tanh()
+}
+
+pub fn Seating.outline(self) -> List<Point> {
+  steps = 12
+  var points = List<Point>()
+  for root in 0..12 {
+    next = (root + 1) % 12
+    sweep = (@gap_after(root) + @gap_after(next)) / 2.0
+    for step in 0..steps {
+      part = F64(step) / F64(steps)
+      eased = part * part * (3.0 - 2.0 * part)
+      points.push(
+        Point.at(@middle(root) + sweep * part, @edge(root) + (@edge(next) - @edge(root)) * eased)
+      )
+    }
+  }
+
+  points
+}
+
+fn is_round(offsets: Offsets) -> Bool {
+  Seating.for_offsets(offsets).outline().all(it => it.x.hypot(it.y).is_near(table_radius, 0.01))
+}
+
+expect is_round([0; 12]) and is_round([500; 12])
+expect not is_round([0, 1, 0, 0, 0, 0, 0, 0, 0, 0, 0, 0])

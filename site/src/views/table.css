@@ -1,0 +1,25 @@
+.picture {
+  display: block;
+  width: 100%;
+  height: auto;
+  overflow: visible;
+  user-select: none;
+  -webkit-user-select: none;
+}
+
+text { text-anchor: middle; dominant-baseline: central }
+
+.underside { fill: #21120a; stroke: #21120a; stroke-width: 4 }
+.tabletop { stroke: #a9773c; stroke-width: 3 }
+.cloth { stroke: var(--gold); stroke-opacity: 0.5; stroke-width: 1.5 }
+.inlay { stroke: var(--gold); stroke-opacity: 0.45; stroke-width: 1.5 }
+.peg { fill: var(--gold) }
+
+.total { font: 44px var(--font-heading); fill: var(--gold); opacity: 0.8 }
+.caption { font: italic 16px var(--font-heading); fill: var(--muted-foreground) }
+
+.seat circle { fill: var(--ivory); stroke: #8a6a35; stroke-width: 3 }
+.seat text { font: 600 25px var(--font-heading); fill: var(--ink) }
+
+.plate circle { fill: #19130d; stroke: var(--tint); stroke-width: 2 }
+.plate text { font-size: 16px; font-weight: 600; fill: var(--tint) }

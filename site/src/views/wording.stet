@@ -1,0 +1,18 @@
+// How the page puts errors into words and colors.
+import ../rules/intervals { Interval }
+
+pub fn signed(units: Int) -> Text {
+  if units > 0 { "+{units}" } else if units < 0 { "−{-units}" } else { "0" }
+}
+
+pub fn width(error: Int) -> Text {
+  if error == 0 { return "pure" }
+  "{error.abs().with_noun("unit", "units").replace(",", "")} {if error > 0 { "wide" } else { "narrow" }}"
+}
+
+pub fn cents(units: Int) -> Text { "{intervals.to_cents(units.abs()).to_fixed(1)} cents" }
+
+// This goes from 0 for pure to 1 for as sour as a wolf, and the style sheet turns it into a color.
+pub fn sourness(error: Int) -> F64 { min(F64(error.abs()) / 850.0, 1.0).pow(0.8).round_to(2) }
+
+expect [-1, 0, 1095].map(error => width(error)) == ["1 unit narrow", "pure", "1095 units wide"]
