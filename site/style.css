@@ -45,7 +45,8 @@ h1 { font: italic 2rem/1.1 var(--font-heading); color: var(--gold) }
 }
 
 .intro { display: grid; gap: 0.6rem; align-content: start }
-.stage { width: min(100%, 38rem); justify-self: center; align-self: center }
+.stage { position: relative; width: min(100%, 38rem); place-self: center }
+.undo { position: absolute; top: 0; right: 0; display: flex }
 
 /* On a wide screen, the table and the keyboard are in view together. */
 @media (min-width: 66rem) {

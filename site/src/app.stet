@@ -1,8 +1,32 @@
+import widgets/shortcuts { Command }
+import widgets/toasts
+import widgets/tooltips
+import ./state/bench
+import ./views/undo_buttons { UndoButtons }
 import ./views/table { Table }
 import ./views/temperament_panel { TemperamentPanel, WolfReport }
 
+type Shortcut = undo | redo | stop
+
+const commands: List<Command<Shortcut>> = [
+  Command { id: :undo, label: "Undo", keys: "mod+z" },
+  Command { id: :redo, label: "Redo", keys: "mod+shift+z" },
+  Command { id: :stop, label: "Cancel a drag", keys: "escape" },
+]
+
+var listener = shortcuts.Listener()
+
+fn key_down(event: KeyEvent) {
+  match @listener.press(event, commands) {
+    some(:undo) => bench.undo_last()
+    some(:redo) => bench.redo_last()
+    some(:stop) => bench.cancel_drag()
+    none => {}
+  }
+}
+
 view Page() {
-  <main class="dark">
+  <main class="dark" on.keydown={key_down(event)}>
     <div class="room">
       <header class="intro">
         <h1>"Where the Wolf Sits"</h1>
@@ -12,8 +36,10 @@ view Page() {
         </p>
         <WolfReport/>
       </header>
-      <div class="stage"><Table/></div>
+      <div class="stage"><Table/><UndoButtons/></div>
       <div class="history"><TemperamentPanel/></div>
     </div>
+    <toasts.ToastList/>
+    <tooltips.Tooltips/>
   </main>
 }

@@ -1,4 +1,4 @@
-import test_tabs { BrowserTab, css }
+import test_tabs { BrowserTab, css, open_tab, wait }
 
 // The numbers on the plates, from C–G round to F–C.
 pub fn plates(tab: BrowserTab) -> Text { tab.texts(css(".plate text")).join(" ") }
@@ -7,3 +7,28 @@ pub fn wolf_report(tab: BrowserTab) -> Text { tab.texts(css(".wolf-report strong
 
 pub const meantone = "−165 −165 −165 −165 −165 −165 −165 −165 +1095 −165 −165 −165"
 pub const equal = "−60 −60 −60 −60 −60 −60 −60 −60 −60 −60 −60 −60"
+
+pub const picture = css(".picture")
+
+// A place on the ring of seats, in degrees clockwise from the top.
+pub fn ring(degrees: F64) -> (F64, F64) {
+  (284.0 * degrees.to_radians().sin(), -284.0 * degrees.to_radians().cos())
+}
+
+pub fn point_at_ring(tab: BrowserTab, degrees: F64) {
+  tab.point_at(picture, ring(degrees).0, ring(degrees).1)
+}
+
+// Presses at one angle and moves to another, without letting go.
+pub fn pull(tab: BrowserTab, from: F64, to: F64) {
+  point_at_ring(tab, from)
+  tab.pointer_down()
+  point_at_ring(tab, to)
+}
+
+pub fn open_in_equal_temperament() -> BrowserTab {
+  tab = open_tab("/")
+  tab.click("Equal temperament")
+  wait(600ms)
+  tab
+}

@@ -7,8 +7,9 @@ import ./tuning { Distance, Party, Tuning, party_where }
 // A fifth howls once it's about ten cents from pure.
 pub const least_error = 300
 
-// The wolf is the sourest fifth. Its seat is that fifth's lower note.
-pub fn seat(tuning: Tuning) -> Note? {
+// The wolf is the sourest fifth. Its seat is that fifth's lower note. In a tie, it keeps to the
+// seat that it prefers.
+pub fn seat(tuning: Tuning, preferred: Note = 0) -> Note? {
   claim (result is none) == every root in 0..12 { tuning.error(fifth(root)).abs() < least_error }
   claim if result is some(found) {
     every root in 0..12 {
@@ -16,8 +17,8 @@ pub fn seat(tuning: Tuning) -> Note? {
     }
   }
 
-  var sourest: Note = 0
-  for root in 1..12 {
+  var sourest: Note = preferred
+  for root in 0..12 {
     if tuning.error(fifth(root)).abs() > tuning.error(fifth(sourest)).abs() { sourest = root }
   }
 

@@ -3,6 +3,7 @@
   width: 100%;
   height: auto;
   overflow: visible;
+  touch-action: none;
   user-select: none;
   -webkit-user-select: none;
 }
@@ -23,3 +24,16 @@ text { text-anchor: middle; dominant-baseline: central }
 
 .plate circle { fill: #19130d; stroke: var(--tint); stroke-width: 2 }
 .plate text { font-size: 16px; font-weight: 600; fill: var(--tint) }
+.plate { cursor: pointer; outline: none }
+.plate:hover circle { fill: #33271a }
+.plate[aria-pressed="true"] circle { stroke: var(--gold); stroke-width: 4 }
+.plate:focus-visible circle { stroke: white; stroke-width: 4 }
+
+.padlock { font-size: 16px; color: var(--ink) }
+.padlock rect { fill: var(--gold) }
+
+.movable { cursor: grab; outline: none }
+.movable:active { cursor: grabbing }
+.movable:hover .seat circle, .seat.held circle { stroke: white; stroke-width: 6 }
+.reach { fill: transparent }
+.movable:focus-visible .reach { stroke: white; stroke-width: 3 }

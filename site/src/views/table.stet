@@ -1,12 +1,14 @@
 // The picture of the table, with a seat for each note and a plate for each fifth.
-import ../rules/intervals { excess, fifth }
+import icons { Icon }
+import ../rules/intervals { fifth }
 import ../rules/notes { Note }
+import ../rules/tuning { max_offset }
 import ../state/bench
-import ./geometry { Point, Seating, picture_size }
+import ../state/glide
+import ../state/hand
+import ../rules/geometry { Point, picture_size }
 import ./wolf_face { WolfFace }
 import ./wording
-
-live seating = Seating.for_offsets(bench.tuning.offsets)
 
 pub view Table() {
   <svg
@@ -14,6 +16,9 @@ pub view Table() {
     viewBox="{-picture_size / 2.0} {-picture_size / 2.0} {picture_size} {picture_size}"
     role="group"
     aria-label="The table of fifths"
+    on.pointermove={hand.follow(event)}
+    on.pointerup={hand.let_go(event)}
+    on.pointercancel={hand.cancel(event)}
   >
     <Tabletop/>
     for note in 0..12 {
@@ -25,7 +30,7 @@ pub view Table() {
 }
 
 view Tabletop() {
-  live outline = "M {@seating.outline().map(point => point.svg()).join(" L ")} Z"
+  live outline = "M {glide.seating.outline().map(point => point.svg()).join(" L ")} Z"
 
   <defs>
     <radialGradient id="walnut">
@@ -44,41 +49,114 @@ view Tabletop() {
   <text class="caption" y="30">"the twelve plates’ total"</text>
 }
 
+// How many units an arrow key moves a note. It's 0 for any other key.
+fn arrow_distance(event: KeyEvent) -> Int {
+  if event.alt or event.ctrl or event.meta { return 0 }
+  step = if event.shift { 1 } else { 15 }
+  match event.key {
+    "ArrowRight" | "ArrowUp" => step
+    "ArrowLeft" | "ArrowDown" => -step
+    else => 0
+  }
+}
+
+// Someone who can be moved by a drag or by the arrow keys. The empty handler keeps the pointer's
+// moves coming, and they bubble up to the picture.
+view Movable(guest: bench.Guest, at: Point, on.arrow: Int, children: view(), ...g) {
+  <g
+    ...
+    class="movable"
+    role="slider"
+    tabindex="0"
+    transform="translate({at.svg()})"
+    on.pointerdown={hand.grab(guest, at, event)}
+    on.pointermove={}
+    on.keydown={
+      if arrow_distance(event) == 0 { return }
+      event.prevent_default()
+      on.arrow(arrow_distance(event))
+    }
+  >
+    <circle class="reach" r="38"/>
+    children()
+  </g>
+}
+
 view Seat(note: Note) {
-  live center = Point.at(@seating.angles[note], geometry.seat_radius)
-  live peg = Point.at(@seating.angles[note], geometry.peg_radius)
+  live center = Point.at(glide.seating.angles[note], geometry.seat_radius)
+  live peg = Point.at(glide.seating.angles[note], geometry.peg_radius)
+  live is_held = bench.drag?.guest is some(:note(held)) and bench.tuning.party_of(held)[note]
 
   <path class="inlay" d="M {@center.svg()} L {@peg.svg()}"/>
   <circle class="peg" cx={@peg.x} cy={@peg.y} r="5"/>
-  <g class="seat" transform="translate({@center.svg()})">
-    <circle r="28"/>
-    <text>{notes.name(note)}</text>
-  </g>
+  <Movable
+    guest={:note(note)}
+    at={@center}
+    aria-label="Pitch of {notes.name(note)}"
+    aria-valuemin={-max_offset}
+    aria-valuemax={max_offset}
+    aria-valuenow={bench.tuning.offsets[note]}
+    on.arrow={bench.nudge(note, value)}
+  >
+    <g class="seat" class.held={@is_held}>
+      <circle r="28"/>
+      <text>{notes.name(note)}</text>
+    </g>
+  </Movable>
 }
 
 // A plate holds its fifth's helping of the excess.
 view Plate(root: Note) {
   live error = bench.tuning.error(fifth(root))
-  live center = Point.at(@seating.middle(root), (geometry.peg_radius + @seating.edge(root)) / 2.0)
+  live is_locked = bench.tuning.is_locked(fifth(root))
+  live center =
+    Point.at(glide.seating.middle(root), (geometry.peg_radius + glide.seating.edge(root)) / 2.0)
 
   <g
     class="plate tinted"
+    role="button"
+    tabindex="0"
+    aria-label="Lock the plate {fifth(root).name()}"
+    aria-pressed={@is_locked}
+    data-tip="{fifth(root).name()} is {wording.width(@error)}. Click to lock or unlock it."
     transform="translate({@center.svg()})"
     style.--sourness={wording.sourness(@error)}
+    on.click={bench.toggle_lock(fifth(root))}
+    on.keydown.enter={bench.toggle_lock(fifth(root))}
+    on.keydown.space.prevent={bench.toggle_lock(fifth(root))}
   >
     <circle r="27"/>
     <text>{wording.signed(@error)}</text>
+    if @is_locked { <Padlock at={Point { x: 0.0, y: -27.0 }}/> }
+  </g>
+}
+
+view Padlock(at: Point) {
+  <g class="padlock" transform="translate({at.svg()})">
+    <rect x="-13" y="-13" width="26" height="26" rx="13"/>
+    <g transform="translate(-8 -8)"><Icon name={icons.lock}/></g>
   </g>
 }
 
 view Wolf() {
+  live is_held = bench.drag?.guest is some(:wolf(_))
+
   if bench.wolf_seat is some(seat) {
-    <g
-      class="wolf"
-      transform="translate({Point.at(@seating.middle(seat), geometry.wolf_radius).svg()})"
+    <Movable
+      guest={:wolf(seat)}
+      at={Point.at(
+        if @is_held { hand.angle } else { glide.seating.middle(seat) },
+        geometry.wolf_radius,
+      )}
+      aria-label="The wolf"
+      aria-valuemin="0"
+      aria-valuemax="11"
+      aria-valuenow={seat}
+      aria-valuetext={fifth(seat).name()}
+      on.arrow={bench.shoo_wolf(value.sign())}
     >
       <WolfFace mood={:watching}/>
-    </g>
+    </Movable>
   } else {
     <g transform="translate(-295 300)"><WolfFace mood={:asleep}/></g>
   }

@@ -1,7 +1,7 @@
 // Where things are in the picture of the table. Its center is at 0, 0, and angles are in degrees,
 // clockwise from the top.
-import ../rules/intervals { Offsets }
-import ../rules/notes { Note }
+import ./intervals { Offsets }
+import ./notes { Note }
 
 pub const picture_size = 730.0
 pub const peg_radius = 178.0
@@ -20,6 +20,11 @@ pub fn Point.at(angle: F64, radius: F64) -> Point {
   Point { x: radius * angle.to_radians().sin(), y: -radius * angle.to_radians().cos() }
 }
 
+pub fn Point.angle(self) -> F64 { @x.atan2(-@y).to_degrees() }
+
+// The short way round from one angle to another.
+pub fn turn(from: F64, to: F64) -> F64 { (to - from + 180.0).floor_mod(360.0) - 180.0 }
+
 pub fn Point.svg(self) -> Text { "{@x.to_fixed(1)} {@y.to_fixed(1)}" }
 
 // The angle of each note.
@@ -32,6 +37,19 @@ pub fn Seating.for_offsets(offsets: Offsets) -> Seating {
       note => F64(note) * degrees_per_seat + F64(offsets[note]) / units_per_degree,
     ),
   }
+}
+
+pub fn Seating.toward(self, other: Seating, part: F64) -> Seating {
+  Seating {
+    angles: List.filled_by(12, note => @angles[note] + (other.angles[note] - @angles[note]) * part),
+  }
+}
+
+// The lower note of the fifth whose gap this angle is in.
+pub fn Seating.fifth_at(self, angle: F64) -> Note {
+  roots = List.filled_by(12, root => Note(root))
+  roots.min_by(root => (angle - @angles[root]).floor_mod(360.0))
+    else panic("there are twelve notes")
 }
 
 fn Seating.gap_after(self, note: Note) -> F64 {

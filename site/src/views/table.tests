@@ -1,0 +1,101 @@
+import test_tabs { css, open_tab, wait }
+import ../helpers {
+  equal, meantone, open_in_equal_temperament, picture, plates, point_at_ring, pull, ring,
+  wolf_report,
+}
+
+with test_tabs
+
+test "dragging a note passes units from one plate to the next, and is one step to undo" {
+  tab = open_in_equal_temperament()
+  pull(tab, 30.0, 31.2)
+  expect plates(tab).starts_with("0 −120 −60")
+  point_at_ring(tab, 37.0)
+  tab.pointer_up()
+  point_at_ring(tab, 20.0)
+  expect plates(tab).starts_with("+360 −480 −60")
+  expect tab.texts(css(".total")) == ["−720"]
+  expect tab.attribute("Pitch of G", "transform") == "translate(170.9 -226.8)"
+
+  tab.click("Undo")
+  expect plates(tab) == equal
+  tab.press("ctrl+shift+z")
+  expect plates(tab).starts_with("+360 −480 −60")
+}
+
+test "a note stops at its neighbor, however far round the pointer goes" {
+  tab = open_in_equal_temperament()
+  pull(tab, 0.0, 100.0)
+  point_at_ring(tab, 200.0)
+  expect plates(tab).starts_with("−1080 −60") and plates(tab).ends_with("−60 +960")
+}
+
+test "Escape puts a dragged note back" {
+  tab = open_in_equal_temperament()
+  pull(tab, 30.0, 37.0)
+  tab.press("escape")
+  point_at_ring(tab, 38.0)
+  tab.pointer_up()
+  expect plates(tab) == equal
+}
+
+test "a second finger can't disturb a drag, and a canceled touch leaves no trace" {
+  tab = open_in_equal_temperament()
+  tab.finger_down(picture, ring(30.0).0, ring(30.0).1)
+  tab.finger_down(picture, ring(180.0).0, ring(180.0).1, finger: 2)
+  tab.finger_move(picture, ring(185.0).0, ring(185.0).1, finger: 2)
+  tab.finger_up(finger: 2)
+  tab.finger_move(picture, ring(37.0).0, ring(37.0).1)
+  expect plates(tab) == "+360 −480" + " −60".repeat(10)
+  tab.cancel_touch()
+  expect plates(tab) == equal
+}
+
+test "a locked fifth's notes move together" {
+  tab = open_in_equal_temperament()
+  tab.click("Lock the plate G–D")
+  pull(tab, 30.0, 37.0)
+  tab.pointer_up()
+  expect plates(tab).starts_with("+360 −60 −480")
+
+  tab.press_in("Lock the plate G–D", "enter")
+  tab.press_in("Pitch of G", "left")
+  tab.press_in("Pitch of G", "shift+left")
+  expect plates(tab).starts_with("+344 −44 −480")
+}
+
+test "locking a fifth in the middle of a drag ends the drag" {
+  tab = open_in_equal_temperament()
+  pull(tab, 30.0, 31.0)
+  tab.press_in("Lock the plate C–G", "space")
+  point_at_ring(tab, 37.0)
+  tab.pointer_up()
+  expect plates(tab).starts_with("0 −120") and tab.count(css(".padlock")) == 1
+}
+
+test "a historical tuning leaves a locked fifth alone, and says so" {
+  tab = open_tab("/")
+  tab.click("Lock the plate C–G")
+  tab.click("Pythagorean")
+  expect plates(tab) == "−165" + " +15".repeat(7) + " −705" + " +15".repeat(3)
+  expect tab.has_text(css(".toast"), "Pythagorean, as nearly as your locks allow.")
+}
+
+test "the wolf can be dragged to another seat" {
+  tab = open_tab("/")
+  pull(tab, 256.0, 135.0)
+  point_at_ring(tab, 45.0)
+  tab.pointer_up()
+  expect wolf_report(tab) == "The wolf sits at G–D."
+  expect plates(tab) == "−165 +1095" + " −165".repeat(10)
+}
+
+test "the wolf won't take a locked seat, and the arrow keys pass over it" {
+  tab = open_tab("/")
+  tab.click("Lock the plate E♭–B♭")
+  pull(tab, 256.0, 295.0)
+  tab.pointer_up()
+  expect plates(tab) == meantone and tab.has_text(css(".toast"), "The wolf can’t sit there.")
+  tab.press_in("The wolf", "right")
+  expect wolf_report(tab) == "The wolf sits at B♭–F."
+}
