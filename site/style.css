@@ -48,6 +48,15 @@ h1 { font: italic 2rem/1.1 var(--font-heading); color: var(--gold) }
 .stage { position: relative; width: min(100%, 38rem); place-self: center }
 .undo { position: absolute; top: 0; right: 0; display: flex }
 
+.instrument {
+  display: grid;
+  gap: 0.5rem;
+  padding: 0.6rem;
+  border: 1px solid #d9b36280;
+  border-radius: 8px;
+  background: linear-gradient(#1c2f27, #12201a);
+}
+
 /* On a wide screen, the table and the keyboard are in view together. */
 @media (min-width: 66rem) {
   .room {
@@ -61,6 +70,7 @@ h1 { font: italic 2rem/1.1 var(--font-heading); color: var(--gold) }
   }
 
   .intro { grid-area: intro }
+  .instrument { grid-area: instrument }
   .history { grid-area: history }
   .stage { grid-area: stage; width: min(100%, max(100dvh - 16.5rem, 29rem)) }
 }

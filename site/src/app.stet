@@ -1,10 +1,15 @@
 import widgets/shortcuts { Command }
 import widgets/toasts
 import widgets/tooltips
+import ./sound/harpsichord { Harpsichord }
+import ./sound/strings { Strings }
 import ./state/bench
+import ./views/keyboard { Keyboard }
 import ./views/undo_buttons { UndoButtons }
 import ./views/table { Table }
 import ./views/temperament_panel { TemperamentPanel, WolfReport }
+
+with Strings = Harpsichord {}
 
 type Shortcut = undo | redo | stop
 
@@ -21,12 +26,12 @@ fn key_down(event: KeyEvent) {
     some(:undo) => bench.undo_last()
     some(:redo) => bench.redo_last()
     some(:stop) => bench.cancel_drag()
-    none => {}
+    none => keyboard.key_down(event)
   }
 }
 
 view Page() {
-  <main class="dark" on.keydown={key_down(event)}>
+  <main class="dark" on.keydown={key_down(event)} on.keyup={keyboard.key_up(event)}>
     <div class="room">
       <header class="intro">
         <h1>"Where the Wolf Sits"</h1>
@@ -38,6 +43,9 @@ view Page() {
       </header>
       <div class="stage"><Table/><UndoButtons/></div>
       <div class="history"><TemperamentPanel/></div>
+      <section class="instrument" aria-label="Harpsichord">
+        <Keyboard/>
+      </section>
     </div>
     <toasts.ToastList/>
     <tooltips.Tooltips/>

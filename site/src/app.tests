@@ -19,3 +19,14 @@ test "a well temperament puts the wolf to sleep" {
   expect tab.attribute("Werckmeister III", "aria-pressed") == "true"
   expect wolf_report(tab) == "The wolf is asleep." and tab.count(css(".face.asleep")) == 1
 }
+
+test "the real harpsichord plays in a real browser, without complaint" {
+  tab = open_tab("/")
+
+  // Touching the page moves this test to Chromium.
+  tab.tap("C♯3")
+  tab.key_down("q")
+  tab.click("Pythagorean")
+  tab.key_up("q")
+  expect tab.browser_messages() == []
+}

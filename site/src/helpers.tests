@@ -1,4 +1,5 @@
 import test_tabs { BrowserTab, css, open_tab, wait }
+import ./sound/strings { Pitch, Strings }
 
 // The numbers on the plates, from C–G round to F–C.
 pub fn plates(tab: BrowserTab) -> Text { tab.texts(css(".plate text")).join(" ") }
@@ -32,3 +33,18 @@ pub fn open_in_equal_temperament() -> BrowserTab {
   wait(600ms)
   tab
 }
+
+pub data SilentStrings {}
+
+pub SilentStrings is Strings {
+  fn pluck(self, _pitch: Pitch) {}
+  fn sustain(self, _pitches: [Pitch]) {}
+}
+
+// The frequencies that the instrument was last told to keep ringing.
+pub fn ringing() -> Text {
+  call = Strings.sustain.calls.last() else return ""
+  call.args.pitches.map(pitch => pitch.hertz.to_fixed(2)).join(" ")
+}
+
+pub fn keys_down(tab: BrowserTab) -> Int { tab.count(css(".key[aria-pressed=true]")) }

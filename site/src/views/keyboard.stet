@@ -1,0 +1,48 @@
+// The harpsichord's keyboard, with dark naturals and pale sharps in the French style.
+import ../rules/notes { KeyNumber, highest_key, lowest_key, tenor_c }
+import ../rules/typing
+import ../state/player
+
+pub fn key_down(event: KeyEvent) {
+  // A Mac reports no key as let go while Command is down.
+  if event.meta { player.lift_all() }
+  if event.repeat or event.ctrl or event.meta or event.alt { return }
+  key = typing.key_for(event.code) else return
+  event.prevent_default()
+  player.press(:typing(event.code), key)
+}
+
+pub fn key_up(event: KeyEvent) { player.lift(:typing(event.code)) }
+
+// A screen reader clicks a key without any pointer going down.
+action tap(key: KeyNumber) {
+  overlap if running
+
+  player.press(:tapping(key), key)
+  await sleep(800ms)
+  player.lift(:tapping(key))
+}
+
+pub view Keyboard() {
+  <div class="keyboard" role="group" aria-label="Keyboard" on.contextmenu.prevent={}>
+    for number in lowest_key..=highest_key { <Key number={number}/> }
+  </div>
+}
+
+view Key(number: KeyNumber) {
+  <button
+    class="plain key"
+    class.sharp={number % 12 is 1 | 3 | 6 | 8 | 10}
+    class.outer={not (tenor_c <= number <= tenor_c + 19)}
+    tabindex="-1"
+    aria-label={notes.key_name(number)}
+    aria-pressed={player.sounding.keys.has(number)}
+    on.pointerdown={if event.button == 0 { player.press(:pointer(event.id), number) }}
+    on.pointermove={}
+    on.pointerup={player.lift(:pointer(event.id))}
+    on.pointercancel={player.lift(:pointer(event.id))}
+    on.click={if event.click_count == 0 { tap(number) }}
+  >
+    {typing.letter_for(number)}
+  </button>
+}

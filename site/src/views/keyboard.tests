@@ -1,0 +1,41 @@
+import test_tabs { open_tab }
+import ../helpers { SilentStrings, keys_down, ringing }
+import ../sound/strings { Strings }
+
+with test_tabs, Strings = SilentStrings {}
+
+test "typed keys ring until they're let go, and follow the tuning meanwhile" {
+  tab = open_tab("/")
+  for letter in ["n", "2", "y"] { tab.key_down(letter) }
+  tab.key_repeat("y")
+  expect Strings.pluck.calls.size == 3
+  expect ringing() == "220.00 275.00 440.00" and keys_down(tab) == 3
+  tab.click("Equal temperament")
+  expect ringing() == "220.00 277.18 440.00"
+  tab.key_up("2")
+  expect ringing() == "220.00 440.00" and keys_down(tab) == 2
+}
+
+test "a click plucks a key once, and lets it go" {
+  tab = open_tab("/")
+  tab.click("A2")
+  expect Strings.pluck.calls.map(call => call.args.pitch.hertz.to_fixed(2)) == ["110.00"]
+  expect keys_down(tab) == 0
+}
+
+test "the shortcut for Undo plays no note" {
+  tab = open_tab("/")
+  tab.press("ctrl+z")
+  expect Strings.pluck.calls.is_empty()
+}
+
+test "several fingers play at once, and a canceled touch lets go of them all" {
+  tab = open_tab("/")
+  tab.finger_down("A3", 15.0, 85.0)
+  tab.finger_down("A4", 15.0, 85.0, finger: 2)
+  tab.key_down("n")
+  tab.key_up("n")
+  expect ringing() == "220.00 440.00"
+  tab.cancel_touch()
+  expect ringing() == ""
+}
