@@ -4,6 +4,8 @@ import widgets/tooltips
 import ./sound/harpsichord { Harpsichord }
 import ./sound/strings { Strings }
 import ./state/bench
+import ./state/player
+import ./views/chord_pads { ChordPads }
 import ./views/keyboard { Keyboard }
 import ./views/undo_buttons { UndoButtons }
 import ./views/table { Table }
@@ -16,7 +18,7 @@ type Shortcut = undo | redo | stop
 const commands: List<Command<Shortcut>> = [
   Command { id: :undo, label: "Undo", keys: "mod+z" },
   Command { id: :redo, label: "Redo", keys: "mod+shift+z" },
-  Command { id: :stop, label: "Cancel a drag", keys: "escape" },
+  Command { id: :stop, label: "Cancel a drag, or stop the sound", keys: "escape" },
 ]
 
 var listener = shortcuts.Listener()
@@ -25,7 +27,7 @@ fn key_down(event: KeyEvent) {
   match @listener.press(event, commands) {
     some(:undo) => bench.undo_last()
     some(:redo) => bench.redo_last()
-    some(:stop) => bench.cancel_drag()
+    some(:stop) => if bench.drag is none { player.silence() } else { bench.cancel_drag() }
     none => keyboard.key_down(event)
   }
 }
@@ -44,6 +46,7 @@ view Page() {
       <div class="stage"><Table/><UndoButtons/></div>
       <div class="history"><TemperamentPanel/></div>
       <section class="instrument" aria-label="Harpsichord">
+        <ChordPads/>
         <Keyboard/>
       </section>
     </div>

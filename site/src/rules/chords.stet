@@ -45,7 +45,7 @@ pub fn Chord.intervals(self) -> List<Interval> {
 }
 
 // The chord's notes, from the bass up.
-fn Chord.notes(self) -> List<Note> {
+pub fn Chord.notes(self) -> List<Note> {
   var found = List<Note>()
   for key in @keys.sorted() {
     if not found.has(notes.of_key(key)) { found.push(notes.of_key(key)) }

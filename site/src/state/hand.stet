@@ -1,6 +1,7 @@
-// Follows the pointer that's dragging someone round the table.
+// Moves someone round the table, by the pointer or the arrow keys.
 import ../rules/geometry { Point, Seating }
 import ./bench { Guest }
+import ./player
 
 // `turned` adds up the degrees, so that a long drag doesn't wrap round to the other side.
 data Grip { pointer: Int, at: Point, turned: F64 = 0.0 }
@@ -15,6 +16,24 @@ pub fn grab(guest: Guest, at: Point, event: PointerEvent) {
   if event.button != 0 or bench.drag is not none { return }
   @grip = Grip { pointer: event.id, at }
   bench.pick_up(guest)
+  preview(guest)
+}
+
+// An arrow key moves a note by this many units, and the wolf by one seat.
+pub fn push(guest: Guest, distance: Int) {
+  match guest {
+    :note(note) => bench.nudge(note, distance)
+    :wolf(_) => bench.shoo_wolf(distance.sign())
+  }
+
+  preview(guest)
+}
+
+fn preview(guest: Guest) {
+  match guest {
+    :note(note) => player.preview_note(note)
+    :wolf(_) => player.preview_wolf()
+  }
 }
 
 // The event has to be the whole picture's, since its width gives the scale.
@@ -29,6 +48,8 @@ pub fn follow(event: PointerEvent) {
     :note(_) => bench.drag_note((@grip.turned * geometry.units_per_degree).round().to_int_clamped())
     :wolf(_) => bench.drag_wolf(Seating.for_offsets(drag.before.offsets).fifth_at(at.angle()))
   }
+
+  preview(drag.guest)
 }
 
 pub fn let_go(event: PointerEvent) {

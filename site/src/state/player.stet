@@ -1,18 +1,27 @@
-// Which keys are down.
+// Which keys are down. Some are under her fingers, and the page holds others for her, so that she
+// has a hand free to drag.
 import ../rules/acoustics
 import ../rules/chords { Chord }
-import ../rules/notes { KeyNumber }
+import ../rules/notes { KeyNumber, Note }
 import ../sound/strings { Pitch, Strings }
 import ./bench
 
+const ringing_time = 3s
+
 pub type Finger = pointer(id: Int) | typing(code: Text) | tapping(KeyNumber)
 
-var fingers = Map<Finger, KeyNumber>()
+// A preview lets her hear what she's dragging. She didn't choose it, so Hold doesn't keep it.
+type Reason = chosen | preview
 
-// This lets the task below damp even a key that went down and up before it could run.
+var fingers = Map<Finger, KeyNumber>()
+var held: List<KeyNumber> = []
+var reason = Reason.chosen
+pub var is_hold_on = false
+
+// This lets `follow_tuning` damp even a key that went down and up before it could run.
 var pluck_count = 0
 
-pub live sounding = Chord { keys: @fingers.values() }
+pub live sounding = Chord { keys: @held + @fingers.values() }
 live pitches = @sounding.keys.map(key => pitch_of(key))
 
 fn pitch_of(key: KeyNumber) -> Pitch {
@@ -39,6 +48,7 @@ task lift_on_blur {
 }
 
 pub fn press(finger: Finger, key: KeyNumber) {
+  if @is_hold_on { return toggle_held(key) }
   @fingers[finger] = key
   pluck(key)
 }
@@ -46,3 +56,49 @@ pub fn press(finger: Finger, key: KeyNumber) {
 pub fn lift(finger: Finger) { _ = @fingers.swap_remove(finger) }
 
 pub fn lift_all() { @fingers.clear() }
+
+fn toggle_held(key: KeyNumber) {
+  if @reason != :chosen { silence() }
+  if @held.has(key) { @held.retain(other => other != key) } else { ring(@held + [key], :chosen) }
+}
+
+pub fn set_hold(is_on: Bool) {
+  @is_hold_on = is_on
+  if not is_on and @reason == :chosen { silence() }
+}
+
+pub fn strike(chord: Chord) { ring(chord.keys, :chosen) }
+
+pub fn silence() {
+  ring.stop()
+  @held = []
+}
+
+// A harpsichord's tone soon fades, so the keys are struck again for as long as they're wanted.
+action ring(keys: List<KeyNumber>, why: Reason) {
+  restart if running
+
+  (@held, @reason) = (keys, why)
+  loop {
+    for key in @held { pluck(key) }
+    await sleep(ringing_time)
+    if not is_holding_chord() and bench.drag is none { break }
+  }
+
+  @held = []
+}
+
+fn is_holding_chord() -> Bool { @is_hold_on and @reason == :chosen and not @held.is_empty() }
+
+fn is_busy() -> Bool { not @fingers.is_empty() or is_holding_chord() }
+
+pub fn preview_note(note: Note) {
+  if not is_busy() and not @sounding.has(note) { ring(Chord.on(note, :major).keys, :preview) }
+}
+
+// If she has just played a chord, it goes on, so that she can hear the wolf leave it.
+pub fn preview_wolf() {
+  fifth = Chord.on(bench.wolf_seat else return, :open_fifth)
+  is_free = not is_busy() and (@held.is_empty() or @reason == :preview)
+  if is_free and @held != fifth.keys { ring(fifth.keys, :preview) }
+}

@@ -20,6 +20,7 @@ text { text-anchor: middle; dominant-baseline: central }
 .caption { font: italic 16px var(--font-heading); fill: var(--muted-foreground) }
 
 .seat circle { fill: var(--ivory); stroke: #8a6a35; stroke-width: 3 }
+.seat.sounding circle { fill: #f3c65f; filter: drop-shadow(0 0 12px #f3c65f) }
 .seat text { font: 600 25px var(--font-heading); fill: var(--ink) }
 
 .plate circle { fill: #19130d; stroke: var(--tint); stroke-width: 2 }

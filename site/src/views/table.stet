@@ -6,6 +6,7 @@ import ../rules/tuning { max_offset }
 import ../state/bench
 import ../state/glide
 import ../state/hand
+import ../state/player
 import ../rules/geometry { Point, picture_size }
 import ./wolf_face { WolfFace }
 import ./wording
@@ -62,7 +63,7 @@ fn arrow_distance(event: KeyEvent) -> Int {
 
 // Someone who can be moved by a drag or by the arrow keys. The empty handler keeps the pointer's
 // moves coming, and they bubble up to the picture.
-view Movable(guest: bench.Guest, at: Point, on.arrow: Int, children: view(), ...g) {
+view Movable(guest: bench.Guest, at: Point, children: view(), ...g) {
   <g
     ...
     class="movable"
@@ -74,7 +75,7 @@ view Movable(guest: bench.Guest, at: Point, on.arrow: Int, children: view(), ...
     on.keydown={
       if arrow_distance(event) == 0 { return }
       event.prevent_default()
-      on.arrow(arrow_distance(event))
+      hand.push(guest, arrow_distance(event))
     }
   >
     <circle class="reach" r="38"/>
@@ -96,9 +97,8 @@ view Seat(note: Note) {
     aria-valuemin={-max_offset}
     aria-valuemax={max_offset}
     aria-valuenow={bench.tuning.offsets[note]}
-    on.arrow={bench.nudge(note, value)}
   >
-    <g class="seat" class.held={@is_held}>
+    <g class="seat" class.held={@is_held} class.sounding={player.sounding.has(note)}>
       <circle r="28"/>
       <text>{notes.name(note)}</text>
     </g>
@@ -153,9 +153,10 @@ view Wolf() {
       aria-valuemax="11"
       aria-valuenow={seat}
       aria-valuetext={fifth(seat).name()}
-      on.arrow={bench.shoo_wolf(value.sign())}
     >
-      <WolfFace mood={:watching}/>
+      <WolfFace
+        mood={if player.sounding.intervals().has(fifth(seat)) { :howling } else { :watching }}
+      />
     </Movable>
   } else {
     <g transform="translate(-295 300)"><WolfFace mood={:asleep}/></g>
