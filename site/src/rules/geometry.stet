@@ -27,6 +27,17 @@ pub fn turn(from: F64, to: F64) -> F64 { (to - from + 180.0).floor_mod(360.0) - 
 
 pub fn Point.svg(self) -> Text { "{@x.to_fixed(1)} {@y.to_fixed(1)}" }
 
+pub data Line { from: Point, to: Point }
+
+pub fn Line.middle(self) -> Point {
+  Point { x: (@from.x + @to.x) / 2.0, y: (@from.y + @to.y) / 2.0 }
+}
+
+pub fn Line.length(self) -> F64 { (@to.x - @from.x).hypot(@to.y - @from.y) }
+
+// This is measured from the x axis, as SVG's rotations are.
+pub fn Line.slope_degrees(self) -> F64 { (@to.y - @from.y).atan2(@to.x - @from.x).to_degrees() }
+
 // The angle of each note.
 pub data Seating { angles: List<F64> }
 

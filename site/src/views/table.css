@@ -12,12 +12,7 @@ text { text-anchor: middle; dominant-baseline: central }
 
 .underside { fill: #21120a; stroke: #21120a; stroke-width: 4 }
 .tabletop { stroke: #a9773c; stroke-width: 3 }
-.cloth { stroke: var(--gold); stroke-opacity: 0.5; stroke-width: 1.5 }
 .inlay { stroke: var(--gold); stroke-opacity: 0.45; stroke-width: 1.5 }
-.peg { fill: var(--gold) }
-
-.total { font: 44px var(--font-heading); fill: var(--gold); opacity: 0.8 }
-.caption { font: italic 16px var(--font-heading); fill: var(--muted-foreground) }
 
 .seat circle { fill: var(--ivory); stroke: #8a6a35; stroke-width: 3 }
 .seat.sounding circle { fill: #f3c65f; filter: drop-shadow(0 0 12px #f3c65f) }
@@ -29,9 +24,6 @@ text { text-anchor: middle; dominant-baseline: central }
 .plate:hover circle { fill: #33271a }
 .plate[aria-pressed="true"] circle { stroke: var(--gold); stroke-width: 4 }
 .plate:focus-visible circle { stroke: white; stroke-width: 4 }
-
-.padlock { font-size: 16px; color: var(--ink) }
-.padlock rect { fill: var(--gold) }
 
 .movable { cursor: grab; outline: none }
 .movable:active { cursor: grabbing }

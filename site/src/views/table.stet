@@ -1,5 +1,4 @@
 // The picture of the table, with a seat for each note and a plate for each fifth.
-import icons { Icon }
 import ../rules/intervals { fifth }
 import ../rules/notes { Note }
 import ../rules/tuning { max_offset }
@@ -8,6 +7,7 @@ import ../state/glide
 import ../state/hand
 import ../state/player
 import ../rules/geometry { Point, picture_size }
+import ./cloth { Cloth, Padlock }
 import ./wolf_face { WolfFace }
 import ./wording
 
@@ -24,7 +24,10 @@ pub view Table() {
     <Tabletop/>
     for note in 0..12 {
       <Seat note={note}/>
-      <Plate root={note}/>
+    }
+    <Cloth/>
+    for root in 0..12 {
+      <Plate root={root}/>
     }
     <Wolf/>
   </svg>
@@ -45,9 +48,6 @@ view Tabletop() {
   </defs>
   <path class="underside" d={@outline} transform="translate(0 9)"/>
   <path class="tabletop" d={@outline} fill="url(#walnut)"/>
-  <circle class="cloth" r={geometry.peg_radius} fill="url(#baize)"/>
-  <text class="total" y="-4">{wording.signed(bench.tuning.adjustments().sum())}</text>
-  <text class="caption" y="30">"the twelve plates’ total"</text>
 }
 
 // How many units an arrow key moves a note. It's 0 for any other key.
@@ -89,7 +89,6 @@ view Seat(note: Note) {
   live is_held = bench.drag?.guest is some(:note(held)) and bench.tuning.party_of(held)[note]
 
   <path class="inlay" d="M {@center.svg()} L {@peg.svg()}"/>
-  <circle class="peg" cx={@peg.x} cy={@peg.y} r="5"/>
   <Movable
     guest={:note(note)}
     at={@center}
@@ -128,13 +127,6 @@ view Plate(root: Note) {
     <circle r="27"/>
     <text>{wording.signed(@error)}</text>
     if @is_locked { <Padlock at={Point { x: 0.0, y: -27.0 }}/> }
-  </g>
-}
-
-view Padlock(at: Point) {
-  <g class="padlock" transform="translate({at.svg()})">
-    <rect x="-13" y="-13" width="26" height="26" rx="13"/>
-    <g transform="translate(-8 -8)"><Icon name={icons.lock}/></g>
   </g>
 }
 

@@ -1,0 +1,61 @@
+import test_tabs { BrowserTab, css, open_blank_tab, open_tab, wait }
+
+with test_tabs
+
+// How far the string bows in each frame. Its path begins "M x 0 Q 0 bow".
+fn watch(tab: BrowserTab, name: Str, seconds: Int) -> List<F64> {
+  List.filled_by(seconds * 50, _ => {
+    wait(20ms)
+    path = tab.attribute(css("[data-interval='{name}'] path"), "d") else panic("there's no path")
+    path.split(' ').list()[5].to_float() else panic("the path has another form")
+  })
+}
+
+fn count_throbs(bows: [F64]) -> Int {
+  half = (bows.max() else 0.0) / 2.0
+  List
+    .filled_by(bows.size - 1, at => bows[at] > half >= bows[at + 1])
+    .count(is_crossing => is_crossing)
+}
+
+test "a third throbs at its beat rate, which doubles an octave higher" {
+  tab = open_tab("/")
+  tab.click("Equal temperament")
+
+  // C3–E3 beats 5.19 times a second.
+  (letters, expected) = each((["z", "c"], 11), (["q", "e"], 21))
+  for letter in letters { tab.key_down(letter) }
+  expect count_throbs(watch(tab, "C–E", 2)) == expected
+}
+
+test "a pure third sits still, while the silent wolf throbs as it would below middle C" {
+  tab = open_tab("/")
+  tab.click("C major")
+  expect watch(tab, "C–E", 1).all(bow => bow == 0.0)
+  expect count_throbs(watch(tab, "G♯–E♭", 1)) == 13
+}
+
+test "a string joins its own two pegs" {
+  tab = open_tab("/")
+  tab.click("Equal temperament")
+  tab.click("A minor")
+  wait(1s)
+  expect tab.count(css(".wire")) == 14 and tab.count(css(".wire.sounding")) == 3
+  expect tab.attribute(css("[data-interval='A–C']"), "transform")
+    == "translate(89.0 -89.0) rotate(-135.0)"
+}
+
+test "the wolf howls only when its fifth sounds, and beats too fast to draw are a blur" {
+  tab = open_tab("/")
+  tab.click("G♯ major")
+  expect tab.count(css(".howling")) == 1 and tab.count(css("[data-interval='G♯–C'] .blurred")) == 1
+  tab.click("E major")
+  expect tab.count(css(".howling")) == 0 and tab.count(css(".blurred")) == 0
+}
+
+test "nothing throbs for someone who has asked for less motion" {
+  tab = open_blank_tab()
+  tab.set_reduced_motion(true)
+  tab.visit("/")
+  expect watch(tab, "G♯–E♭", 1).all(bow => bow == 28.0)
+}
