@@ -31,6 +31,8 @@ fn pluck_string(pitch: Pitch) {
 }
 
 fn sustain_only(pitches: [Pitch]) {
+  // A touch allows sound only once the finger has lifted.
+  wake(@body?.context else return)
   for key, ringing in @voices {
     match pitches.first_where(pitch => pitch.key == key) {
       some(pitch) => ringing.retune(pitch.hertz)

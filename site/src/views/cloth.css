@@ -9,5 +9,5 @@ text { text-anchor: middle; dominant-baseline: central }
 .wire.fifth { opacity: 0.6 }
 .wire.sounding { opacity: 1; stroke-width: 3.5 }
 
-.padlock { font-size: 16px; color: var(--ink) }
+.padlock { color: var(--ink) }
 .padlock circle { fill: var(--gold) }

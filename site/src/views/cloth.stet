@@ -54,6 +54,6 @@ view Wire(interval: Interval) {
 pub view Padlock(at: Point) {
   <g class="padlock" transform="translate({at.svg()})">
     <circle r="13"/>
-    <g transform="translate(-8 -8)"><Icon name={icons.lock}/></g>
+    <g transform="scale(0.7) translate(-12 -12)"><Icon name={icons.lock}/></g>
   </g>
 }

@@ -1,6 +1,8 @@
 import test_tabs { BrowserTab, css, open_blank_tab, open_tab, wait }
+import ../helpers { SilentStrings }
+import ../sound/strings { Strings }
 
-with test_tabs
+with test_tabs, Strings = SilentStrings {}
 
 // How far the string bows in each frame. Its path begins "M x 0 Q 0 bow".
 fn watch(tab: BrowserTab, name: Str, seconds: Int) -> List<F64> {

@@ -1,10 +1,11 @@
 import test_tabs { css, open_tab, wait }
 import ../helpers {
-  equal, meantone, open_in_equal_temperament, picture, plates, point_at_ring, pull, ring,
-  wolf_report,
+  SilentStrings, equal, meantone, open_in_equal_temperament, picture, plates, point_at_ring, pull,
+  ring, wolf_report,
 }
+import ../sound/strings { Strings }
 
-with test_tabs
+with test_tabs, Strings = SilentStrings {}
 
 test "dragging a note passes units from one plate to the next, and is one step to undo" {
   tab = open_in_equal_temperament()
