@@ -45,6 +45,7 @@ h1 { font: italic 2rem/1.1 var(--font-heading); color: var(--gold) }
 }
 
 .intro { display: grid; gap: 0.6rem; align-content: start }
+.tuner { display: grid; gap: 1.1rem; align-content: start }
 .stage { position: relative; width: min(100%, 38rem); place-self: center }
 .undo { position: absolute; top: 0; right: 0; display: flex }
 
@@ -71,6 +72,7 @@ h1 { font: italic 2rem/1.1 var(--font-heading); color: var(--gold) }
 
   .intro { grid-area: intro }
   .instrument { grid-area: instrument }
+  .tuner { grid-area: tuner }
   .history { grid-area: history }
   .stage { grid-area: stage; width: min(100%, max(100dvh - 16.5rem, 29rem)) }
 }

@@ -1,3 +1,4 @@
+import widgets/dialog
 import widgets/shortcuts { Command }
 import widgets/toasts
 import widgets/tooltips
@@ -8,6 +9,7 @@ import ./state/player
 import ./views/chord_pads { ChordPads }
 import ./views/keyboard { Keyboard }
 import ./views/undo_buttons { UndoButtons }
+import ./views/score_panel { ScorePanel }
 import ./views/table { Table }
 import ./views/temperament_panel { TemperamentPanel, WolfReport }
 
@@ -44,12 +46,16 @@ view Page() {
         <WolfReport/>
       </header>
       <div class="stage"><Table/><UndoButtons/></div>
-      <div class="history"><TemperamentPanel/></div>
       <section class="instrument" aria-label="Harpsichord">
         <ChordPads/>
         <Keyboard/>
       </section>
+      <div class="tuner">
+        <ScorePanel/>
+      </div>
+      <div class="history"><TemperamentPanel/></div>
     </div>
+    <dialog.ConfirmDialog/>
     <toasts.ToastList/>
     <tooltips.Tooltips/>
   </main>

@@ -29,8 +29,9 @@ pub fn pull(tab: BrowserTab, from: F64, to: F64) {
 
 pub fn open_in_equal_temperament() -> BrowserTab {
   tab = open_tab("/")
+  tab.set_frame_rate(5)
   tab.click("Equal temperament")
-  wait(600ms)
+  wait(1s)
   tab
 }
 
@@ -48,3 +49,5 @@ pub fn ringing() -> Text {
 }
 
 pub fn keys_down(tab: BrowserTab) -> Int { tab.count(css(".key[aria-pressed=true]")) }
+
+pub fn played(tab: BrowserTab) -> Text { tab.texts(css(".played .chord")).join(" ") }

@@ -1,6 +1,7 @@
 // The tuning that's being worked on, and its history.
 import extra/undo
 import widgets/toasts
+import ../rules/chords { Chord }
 import ../rules/intervals { Interval }
 import ../rules/moves
 import ../rules/notes { Note }
@@ -46,6 +47,8 @@ pub fn choose(wanted: Temperament) {
     toasts.show("{wanted.label}, as nearly as your locks allow.")
   }
 }
+
+pub fn favor(played: [Chord]) { commit(retune.favor(@tuning, played)) }
 
 pub fn toggle_lock(interval: Interval) {
   var next = copy @tuning

@@ -5,6 +5,7 @@ import ../rules/chords { Chord }
 import ../rules/notes { KeyNumber, Note }
 import ../sound/strings { Pitch, Strings }
 import ./bench
+import ./recent
 
 const ringing_time = 3s
 
@@ -51,15 +52,26 @@ pub fn press(finger: Finger, key: KeyNumber) {
   if @is_hold_on { return toggle_held(key) }
   @fingers[finger] = key
   pluck(key)
+  recent.grow(Chord { keys: @fingers.values() })
 }
 
-pub fn lift(finger: Finger) { _ = @fingers.swap_remove(finger) }
+pub fn lift(finger: Finger) {
+  if @fingers.swap_remove(finger) is not none { recent.finish_chord() }
+}
 
-pub fn lift_all() { @fingers.clear() }
+pub fn lift_all() {
+  for finger in @fingers.keys() { lift(finger) }
+}
 
 fn toggle_held(key: KeyNumber) {
   if @reason != :chosen { silence() }
-  if @held.has(key) { @held.retain(other => other != key) } else { ring(@held + [key], :chosen) }
+  if @held.has(key) {
+    @held.retain(other => other != key)
+    recent.finish_chord()
+  } else {
+    ring(@held + [key], :chosen)
+    recent.grow(Chord { keys: @held })
+  }
 }
 
 pub fn set_hold(is_on: Bool) {
@@ -67,11 +79,15 @@ pub fn set_hold(is_on: Bool) {
   if not is_on and @reason == :chosen { silence() }
 }
 
-pub fn strike(chord: Chord) { ring(chord.keys, :chosen) }
+pub fn strike(chord: Chord) {
+  ring(chord.keys, :chosen)
+  recent.add(chord)
+}
 
 pub fn silence() {
   ring.stop()
   @held = []
+  recent.finish_chord()
 }
 
 // A harpsichord's tone soon fades, so the keys are struck again for as long as they're wanted.

@@ -1,0 +1,36 @@
+// The chords that she has just played, with the oldest first.
+import ../rules/chords { Chord, memory }
+import ./bench
+
+pub var played: List<Chord> = []
+
+// The keys of a chord never land together, so the last chord can grow until a key is let go.
+var is_growing = false
+
+pub live score = chords.score(bench.tuning, @played)
+
+pub fn grow(chord: Chord) {
+  if chord.intervals().is_empty() { return }
+  if @is_growing { _ = @played.pop() }
+  @played.push(chord)
+  if @played.size > memory { _ = @played.remove(0) }
+  @is_growing = true
+}
+
+pub fn finish_chord() { @is_growing = false }
+
+pub fn add(chord: Chord) {
+  finish_chord()
+  grow(chord)
+  finish_chord()
+}
+
+pub fn forget(position: Size) {
+  finish_chord()
+  _ = @played.remove(position)
+}
+
+pub fn forget_all() {
+  finish_chord()
+  @played = []
+}

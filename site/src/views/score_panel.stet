@@ -1,0 +1,84 @@
+// The chords that were just played, their score, and the two retunings that the page can make.
+import icons { Icon }
+import widgets/dialog
+import widgets/toasts
+import ../rules/chords
+import ../rules/retune
+import ../state/bench
+import ../state/recent
+import ./wording
+
+fn favor_chords() {
+  before = copy recent.score
+  bench.favor(recent.played)
+  toasts.show(
+    if recent.score < before {
+      "The error score fell from {before} to {recent.score}."
+    } else {
+      "The error score stays at {before}. The page can find nothing lower."
+    }
+  )
+}
+
+// Equal keys may be worse for her chords, and the page never makes that trade by itself.
+action round_table() {
+  skip if running
+
+  after = chords.score(retune.approach(bench.tuning, :equal), recent.played)
+  if after > recent.score {
+    detail = "The error score for your chords would rise from {recent.score} to {after}."
+    is_wanted = await dialog.confirm(
+      "Trade your chords for equal keys?",
+      detail: detail,
+      accept: "Round it anyway",
+      decline: "Keep my tuning",
+    )
+    if not is_wanted { return }
+  }
+
+  bench.choose(:equal)
+}
+
+pub view ScorePanel() {
+  <section class="panel">
+    <h2>"What you’ve played"</h2>
+    <div class="played" tabindex="-1">
+      if recent.played.is_empty() {
+        <p class="hint">
+          "Your last {chords.memory} chords gather here. Try a green one, and then a red one."
+        </p>
+      } else {
+        <PlayedChords/>
+      }
+    </div>
+    <div class="score tinted" style.--sourness={wording.sourness(recent.score)}>
+      <strong>
+        if recent.played.is_empty() { "–" } else { "{recent.score}" }
+      </strong>
+      <p class="hint">
+        <b>"Error score. "</b>"The root mean square error of their fifths and thirds, in units."
+      </p>
+    </div>
+    <div class="retunings">
+      <button class="primary" disabled={recent.played.is_empty()} on.click={favor_chords()}>
+        "Favor my chords"
+      </button>
+      <button on.click={round_table()}>"Round the table"</button>
+    </div>
+  </section>
+}
+
+view PlayedChords() {
+  for position, chord in recent.played key position {
+    <button
+      class="plain chord tinted"
+      style.--sourness={wording.sourness(chords.score(bench.tuning, [chord]))}
+      aria-label="Forget {chord.name()}"
+      on.click={recent.forget(position)}
+    >
+      {chord.name()}
+      <Icon name={icons.x} class="cross"/>
+    </button>
+  }
+  <button class="link hint" on.click={recent.forget_all()}>"Forget all"</button>
+}

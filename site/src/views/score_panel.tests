@@ -1,0 +1,80 @@
+import test_tabs { BrowserTab, css, open_tab, role }
+import ../helpers { SilentStrings, equal, meantone, plates, played }
+import ../sound/strings { Strings }
+
+with test_tabs, Strings = SilentStrings {}
+
+fn score(tab: BrowserTab) -> Text { tab.texts(css(".score strong")).join("") }
+
+test "the score follows the chords that are remembered" {
+  tab = open_tab("/")
+  expect score(tab) == "–" and tab.is_disabled("Favor my chords")
+  for chord in ["C major", "G♯ major", "C major"] { tab.click(chord) }
+  expect played(tab) == "C G♯ C" and score(tab) == "569"
+  tab.click("Forget G♯")
+  expect played(tab) == "C C" and score(tab) == "134"
+  for _ in 0..11 { tab.click("D minor") }
+  expect played(tab) == "C" + " Dm".repeat(11)
+  tab.click("Forget all")
+  expect played(tab) == "" and score(tab) == "–"
+}
+
+test "a rolled chord counts once, and single notes and previews don't count" {
+  tab = open_tab("/")
+  tab.press_in("Pitch of D", "right")
+  tab.press("x")
+  for letter in ["z", "c", "b"] { tab.key_down(letter) }
+  tab.key_up("b")
+  tab.key_down("n")
+  expect played(tab) == "C Am"
+}
+
+test "a chord that's built with Hold counts once" {
+  tab = open_tab("/")
+  tab.click("Hold")
+  for key in ["G3", "B3", "D4", "F4"] { tab.click(key) }
+  tab.press("escape")
+  for key in ["C4", "E4"] { tab.click(key) }
+  expect played(tab) == "G7 C·E"
+}
+
+test "favoring makes the wolf's own chord pure, and doing it twice changes nothing" {
+  tab = open_tab("/")
+  tab.click("G♯ major")
+  tab.click("Favor my chords")
+  expect score(tab) == "0" and tab.is_visible("The error score fell from 968 to 0.")
+  expect plates(tab).ends_with(" 0 −220 −220 −220")
+  tab.click("Favor my chords")
+  expect tab.is_visible("The error score stays at 0. The page can find nothing lower.")
+  tab.click("Undo")
+  expect plates(tab) == meantone
+}
+
+test "favoring leaves a locked wolf where it is" {
+  tab = open_tab("/")
+  tab.click("Lock the plate G♯–E♭")
+  tab.click("G♯ major")
+  tab.click("Favor my chords")
+
+  // The errors are 1095, 547 and 548.
+  expect score(tab) == "774" and tab.texts(css(".plate text"))[8] == "+1095"
+}
+
+test "rounding the table goes ahead if the score is no worse" {
+  tab = open_tab("/")
+  if each(true, false) { tab.click("G♯ major") }
+  tab.click("Round the table")
+  expect plates(tab) == equal
+}
+
+test "rounding the table worsens the score only if she agrees" {
+  tab = open_tab("/")
+  tab.click("C major")
+  tab.click("Round the table")
+  expect tab.has_text(role(:dialog), "would rise from 134 to 369.")
+  tab.click("Keep my tuning")
+  expect plates(tab) == meantone
+  tab.click("Round the table")
+  tab.click("Round it anyway")
+  expect plates(tab) == equal and score(tab) == "369"
+}
