@@ -6,6 +6,7 @@ import ./sound/harpsichord { Harpsichord }
 import ./sound/strings { Strings }
 import ./state/bench
 import ./state/player
+import ./views/beats_panel { BeatsPanel }
 import ./views/chord_pads { ChordPads }
 import ./views/keyboard { Keyboard }
 import ./views/undo_buttons { UndoButtons }
@@ -52,6 +53,7 @@ view Page() {
       </section>
       <div class="tuner">
         <ScorePanel/>
+        <BeatsPanel/>
       </div>
       <div class="history"><TemperamentPanel/></div>
     </div>

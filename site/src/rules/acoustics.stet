@@ -67,6 +67,12 @@ pub fn Pair.beat_rate(self, tuning: Tuning) -> F64 {
   (from_low - from_high).abs()
 }
 
+// How many units wider than pure the keys are. Inverting a narrow interval makes a wide one.
+pub fn Pair.error(self, tuning: Tuning) -> Int {
+  error = tuning.error(@interval)
+  if notes.of_key(@low) == @interval.root { error } else { -error }
+}
+
 pub fn Pair.name(self) -> Text { "{notes.key_name(@low)}–{notes.key_name(@high)}" }
 
 // Gives one pair for each interval among the keys. Where a note is doubled, it's the pair with the

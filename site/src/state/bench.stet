@@ -10,6 +10,8 @@ import ../rules/temperaments { Temperament }
 import ../rules/tuning { Tuning }
 import ../rules/wolf
 
+const why_refused = "A locked interval would move, or a note would go too far."
+
 pub type Guest = note(Note) | wolf(seat: Note)
 
 // Each move of a drag starts again from `before`, so that dragging back leaves no trace.
@@ -62,6 +64,15 @@ pub fn nudge(note: Note, distance: Int) {
   commit(next)
 }
 
+pub fn make_pure(interval: Interval) {
+  var next = copy @tuning
+  if moves.make_pure(edit next, interval) {
+    commit(next)
+  } else {
+    toasts.show("{interval.name()} can’t be made pure. {why_refused}")
+  }
+}
+
 // Sends the wolf to the nearest seat that will have it. `direction` is 1 for clockwise, or -1.
 pub fn shoo_wolf(direction: Int) {
   from = @wolf_seat else return
@@ -96,11 +107,7 @@ pub fn drag_wolf(to: Note) {
 
 pub fn drop() {
   ended = @drag.take() else return
-  if ended.is_blocked {
-    toasts.show(
-      "The wolf can’t sit there. A locked interval would move, or a note would go too far."
-    )
-  }
+  if ended.is_blocked { toasts.show("The wolf can’t sit there. {why_refused}") }
 
   if ended.before != @tuning { @history.record(ended.before) }
 }

@@ -18,6 +18,7 @@ var fingers = Map<Finger, KeyNumber>()
 var held: List<KeyNumber> = []
 var reason = Reason.chosen
 pub var is_hold_on = false
+pub var last_heard = Chord { keys: [] }
 
 // This lets `follow_tuning` damp even a key that went down and up before it could run.
 var pluck_count = 0
@@ -32,6 +33,7 @@ fn pitch_of(key: KeyNumber) -> Pitch {
 fn pluck(key: KeyNumber) {
   Strings.pluck(pitch_of(key))
   @pluck_count += 1
+  if not @sounding.intervals().is_empty() { @last_heard = @sounding }
 }
 
 task follow_tuning {
