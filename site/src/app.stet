@@ -10,6 +10,7 @@ import ./views/beats_panel { BeatsPanel }
 import ./views/chord_pads { ChordPads }
 import ./views/keyboard { Keyboard }
 import ./views/undo_buttons { UndoButtons }
+import ./views/piece_panel { PiecePanel }
 import ./views/score_panel { ScorePanel }
 import ./views/table { Table }
 import ./views/temperament_panel { TemperamentPanel, WolfReport }
@@ -52,6 +53,7 @@ view Page() {
         <Keyboard/>
       </section>
       <div class="tuner">
+        <PiecePanel/>
         <ScorePanel/>
         <BeatsPanel/>
       </div>

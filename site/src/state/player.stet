@@ -12,7 +12,7 @@ const ringing_time = 3s
 pub type Finger = pointer(id: Int) | typing(code: Text) | tapping(KeyNumber)
 
 // A preview lets her hear what she's dragging. She didn't choose it, so Hold doesn't keep it.
-type Reason = chosen | preview
+type Reason = chosen | preview | piece
 
 var fingers = Map<Finger, KeyNumber>()
 var held: List<KeyNumber> = []
@@ -23,6 +23,7 @@ pub var last_heard = Chord { keys: [] }
 // This lets `follow_tuning` damp even a key that went down and up before it could run.
 var pluck_count = 0
 
+pub live is_performing = @reason == :piece
 pub live sounding = Chord { keys: @held + @fingers.values() }
 live pitches = @sounding.keys.map(key => pitch_of(key))
 
@@ -33,7 +34,7 @@ fn pitch_of(key: KeyNumber) -> Pitch {
 fn pluck(key: KeyNumber) {
   Strings.pluck(pitch_of(key))
   @pluck_count += 1
-  if not @sounding.intervals().is_empty() { @last_heard = @sounding }
+  if not @is_performing and not @sounding.intervals().is_empty() { @last_heard = @sounding }
 }
 
 task follow_tuning {
@@ -88,8 +89,24 @@ pub fn strike(chord: Chord) {
 
 pub fn silence() {
   ring.stop()
-  @held = []
+  (@held, @reason) = ([], :chosen)
   recent.finish_chord()
+}
+
+pub fn begin_piece() {
+  silence()
+  @reason = :piece
+}
+
+pub fn begin_bar(chord: Chord) {
+  @held = []
+  @last_heard = chord
+  recent.add(chord)
+}
+
+pub fn play_in_bar(key: KeyNumber) {
+  if not @held.has(key) { @held.push(key) }
+  pluck(key)
 }
 
 // A harpsichord's tone soon fades, so the keys are struck again for as long as they're wanted.
@@ -108,7 +125,9 @@ action ring(keys: List<KeyNumber>, why: Reason) {
 
 fn is_holding_chord() -> Bool { @is_hold_on and @reason == :chosen and not @held.is_empty() }
 
-fn is_busy() -> Bool { not @fingers.is_empty() or is_holding_chord() }
+fn is_busy() -> Bool {
+  @is_performing or not @fingers.is_empty() or is_holding_chord()
+}
 
 pub fn preview_note(note: Note) {
   if not is_busy() and not @sounding.has(note) { ring(Chord.on(note, :major).keys, :preview) }

@@ -1,0 +1,1 @@
+.controls { display: grid; grid-template-columns: minmax(0, 1fr) auto auto; gap: 0.4rem }
