@@ -47,7 +47,7 @@ h1 { font: italic 2rem/1.1 var(--font-heading); color: var(--gold) }
 .intro { display: grid; gap: 0.6rem; align-content: start }
 .tuner { display: grid; gap: 1.1rem; align-content: start }
 .stage { position: relative; width: min(100%, 38rem); place-self: center }
-.undo { position: absolute; top: 0; right: 0; display: flex }
+.toolbar { position: absolute; top: 0; right: 0; display: flex }
 
 .instrument {
   display: grid;

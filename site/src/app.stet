@@ -9,7 +9,7 @@ import ./state/player
 import ./views/beats_panel { BeatsPanel }
 import ./views/chord_pads { ChordPads }
 import ./views/keyboard { Keyboard }
-import ./views/undo_buttons { UndoButtons }
+import ./views/toolbar { Toolbar }
 import ./views/piece_panel { PiecePanel }
 import ./views/score_panel { ScorePanel }
 import ./views/table { Table }
@@ -47,7 +47,7 @@ view Page() {
         </p>
         <WolfReport/>
       </header>
-      <div class="stage"><Table/><UndoButtons/></div>
+      <div class="stage"><Table/><Toolbar/></div>
       <section class="instrument" aria-label="Harpsichord">
         <ChordPads/>
         <Keyboard/>

@@ -1,8 +1,10 @@
 // The tuning that's being worked on, and its history.
+import router
 import extra/undo
 import widgets/toasts
 import ../rules/chords { Chord }
 import ../rules/intervals { Interval }
+import ../rules/link
 import ../rules/moves
 import ../rules/notes { Note }
 import ../rules/retune
@@ -17,7 +19,7 @@ pub type Guest = note(Note) | wolf(seat: Note)
 // Each move of a drag starts again from `before`, so that dragging back leaves no trace.
 pub data Drag { guest: Guest, before: Tuning, is_blocked: Bool = false }
 
-pub var tuning = Temperament.meantone.tuning()
+pub var tuning = link.parse(router.query("tuning") else "") else Temperament.meantone.tuning()
 pub var drag: Drag? = none
 var history = undo.History<Tuning>.new()
 var seat_given_to_wolf: Note = 0
