@@ -58,6 +58,15 @@ h1 { font: italic 2rem/1.1 var(--font-heading); color: var(--gold) }
   background: linear-gradient(#1c2f27, #12201a);
 }
 
+.study {
+  display: grid;
+  grid-template-columns: repeat(auto-fit, minmax(min(100%, 26rem), 1fr));
+  gap: 2rem 4rem;
+  max-width: 74rem;
+  margin-inline: auto;
+  padding: 2rem 1rem 4rem;
+}
+
 /* On a wide screen, the table and the keyboard are in view together. */
 @media (min-width: 66rem) {
   .room {

@@ -8,7 +8,9 @@ import ./state/bench
 import ./state/player
 import ./views/beats_panel { BeatsPanel }
 import ./views/chord_pads { ChordPads }
+import ./views/explanation { Explanation }
 import ./views/keyboard { Keyboard }
+import ./views/ledger { Ledger }
 import ./views/toolbar { Toolbar }
 import ./views/piece_panel { PiecePanel }
 import ./views/score_panel { ScorePanel }
@@ -58,6 +60,10 @@ view Page() {
         <BeatsPanel/>
       </div>
       <div class="history"><TemperamentPanel/></div>
+    </div>
+    <div class="study">
+      <Explanation/>
+      <Ledger/>
     </div>
     <dialog.ConfirmDialog/>
     <toasts.ToastList/>

@@ -1,9 +1,11 @@
 // How the page puts errors into words and colors.
 import ../rules/intervals { Interval }
 
-pub fn signed(units: Int) -> Text {
-  if units > 0 { "+{units}" } else if units < 0 { "−{-units}" } else { "0" }
+pub fn sign(units: Int) -> Str {
+  if units > 0 { "+" } else if units < 0 { "−" } else { "" }
 }
+
+pub fn signed(units: Int) -> Text { "{sign(units)}{units.abs()}" }
 
 pub fn width(error: Int) -> Text {
   if error == 0 { return "pure" }
