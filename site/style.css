@@ -17,8 +17,10 @@
 main {
   background: radial-gradient(60rem 38rem at 50% 20rem, #2e2315, transparent) no-repeat #12100d;
   color: var(--ivory);
+  overflow-x: clip;
 }
 
+h1, .panel h2, .panel p { margin: 0 }
 h1 { font: italic 2rem/1.1 var(--font-heading); color: var(--gold) }
 
 /* The views set --sourness, from 0 for pure to 1 for a wolf. */
@@ -67,6 +69,10 @@ h1 { font: italic 2rem/1.1 var(--font-heading); color: var(--gold) }
   padding: 2rem 1rem 4rem;
 }
 
+@media (max-width: 38rem) {
+  .stage { width: calc(100% + 1.5rem) }
+}
+
 /* On a wide screen, the table and the keyboard are in view together. */
 @media (min-width: 66rem) {
   .room {
@@ -80,8 +86,14 @@ h1 { font: italic 2rem/1.1 var(--font-heading); color: var(--gold) }
   }
 
   .intro { grid-area: intro }
-  .instrument { grid-area: instrument }
+  .instrument { grid-area: instrument; position: sticky; bottom: 0 }
   .tuner { grid-area: tuner }
   .history { grid-area: history }
-  .stage { grid-area: stage; width: min(100%, max(100dvh - 16.5rem, 29rem)) }
+  .stage { grid-area: stage; width: min(100%, clamp(24rem, 100dvh - 15.5rem, 52rem)) }
+}
+
+@media (min-width: 66rem) and (max-height: 46rem) {
+  .room { padding-block: 0.5rem }
+  .tuner { gap: 0.6rem }
+  .stage { align-self: start; width: min(100%, max(24rem, 100dvh - 12.5rem)) }
 }

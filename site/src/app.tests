@@ -45,3 +45,11 @@ test "clicking about at random breaks nothing" with Strings = SilentStrings {} {
   tab.run_random_steps(120)
   expect tab.texts(css(".total")) == ["−720"]
 }
+
+test "on a small laptop, the table and the keyboard are in view together" {
+  tab = open_tab("/")
+  tab.resize(1280, 650)
+  instrument = tab.bounding_box(css(".instrument"))
+  expect instrument.y + instrument.height <= 650.0
+  expect not instrument.overlaps(tab.bounding_box(css(".picture")))
+}

@@ -47,6 +47,10 @@
   .key.outer { display: none }
 }
 
+@media (max-height: 46rem) {
+  .keyboard { height: 4.75rem }
+}
+
 @media (hover: none) {
   .key { font-size: 0 }
 }

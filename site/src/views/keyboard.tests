@@ -31,8 +31,8 @@ test "the shortcut for Undo plays no note" {
 
 test "several fingers play at once, and a canceled touch lets go of them all" {
   tab = open_tab("/")
-  tab.finger_down("A3", 15.0, 85.0)
-  tab.finger_down("A4", 15.0, 85.0, finger: 2)
+  tab.finger_down("A3", 15.0, 66.0)
+  tab.finger_down("A4", 15.0, 66.0, finger: 2)
   tab.key_down("n")
   tab.key_up("n")
   expect ringing() == "220.00 440.00"

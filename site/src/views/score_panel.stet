@@ -45,7 +45,7 @@ pub view ScorePanel() {
     <div class="played" tabindex="-1">
       if recent.played.is_empty() {
         <p class="hint">
-          "Your last {chords.memory} chords gather here. Try a green one, and then a red one."
+          "Your last {chords.memory} chords gather here. Try a green one above the keyboard, and then a red one."
         </p>
       } else {
         <PlayedChords/>

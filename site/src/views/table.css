@@ -30,3 +30,8 @@ text { text-anchor: middle; dominant-baseline: central }
 .movable:hover .seat circle, .seat.held circle { stroke: white; stroke-width: 6 }
 .reach { fill: transparent }
 .movable:focus-visible .reach { stroke: white; stroke-width: 3 }
+
+@media (max-width: 38rem) {
+  .plate circle { r: 31px }
+  .plate text { font-size: 20px; letter-spacing: -0.5px }
+}
