@@ -79,6 +79,7 @@ fn toggle_held(key: KeyNumber) {
 
 pub fn set_hold(is_on: Bool) {
   @is_hold_on = is_on
+  if is_on and not @fingers.is_empty() { ring(@fingers.values(), :chosen) }
   if not is_on and @reason == :chosen { silence() }
 }
 

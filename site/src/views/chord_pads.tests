@@ -35,6 +35,14 @@ test "with Hold on, keys stay down and are struck again until they're released" 
   expect ringing() == ""
 }
 
+test "turning Hold on catches the keys that are down" {
+  tab = open_tab("/")
+  tab.key_down("n")
+  tab.click("Hold")
+  tab.key_up("n")
+  expect ringing() == "220.00"
+}
+
 test "a note that's dragged in silence is heard until a little after it's dropped" {
   tab = open_in_equal_temperament()
   tab.click("Hold")
