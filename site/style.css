@@ -70,7 +70,7 @@ h1 { font: italic 2rem/1.1 var(--font-heading); color: var(--gold) }
 }
 
 @media (max-width: 38rem) {
-  .stage { width: calc(100% + 1.5rem) }
+  .stage { width: calc(100% + 1.5rem); margin-block: -1.25rem -0.75rem }
 }
 
 /* On a wide screen, the table and the keyboard are in view together. */
@@ -96,4 +96,8 @@ h1 { font: italic 2rem/1.1 var(--font-heading); color: var(--gold) }
   .room { padding-block: 0.5rem }
   .tuner { gap: 0.6rem }
   .stage { align-self: start; width: min(100%, max(24rem, 100dvh - 12.5rem)) }
+}
+
+@media (min-width: 100rem) and (min-height: 56rem) {
+  html { font-size: 115% }
 }

@@ -4,10 +4,9 @@ import ./intervals { Offsets }
 import ./notes { Note }
 
 pub const picture_size = 730.0
-pub const peg_radius = 178.0
+pub const peg_radius = 168.0
 pub const table_radius = 254.0
 pub const seat_radius = 284.0
-pub const wolf_radius = 314.0
 
 // A note goes clockwise as it's sharpened, so the gap between two notes shows their fifth's width.
 pub const units_per_degree = 60.0
@@ -75,6 +74,16 @@ pub fn Seating.middle(self, root: Note) -> F64 { @angles[root] + @gap_after(root
 pub fn Seating.edge(self, root: Note) -> F64 {
   table_radius + 17.0 * ((@gap_after(root) - degrees_per_seat) / 4.0).tanh()
 }
+
+// Even in a dent, a plate keeps clear of its fifth's string.
+pub fn Seating.plate(self, root: Note) -> Point {
+  Point.at(@middle(root), max(@edge(root) - 42.0, 209.0))
+}
+
+// Where a fifth is narrow, the wolf has to shrink and sit back to fit between its notes.
+pub fn Seating.wolf_scale(self, seat: Note) -> F64 { (@gap_after(seat) / 32.0).clamp(0.62, 1.0) }
+
+pub fn Seating.wolf_radius(self, seat: Note) -> F64 { 370.0 - 56.0 * @wolf_scale(seat) }
 
 pub fn Seating.outline(self) -> List<Point> {
   steps = 12

@@ -44,7 +44,7 @@ test "a string joins its own two pegs" {
   wait(1s)
   expect tab.count(css(".wire")) == 14 and tab.count(css(".wire.sounding")) == 3
   expect tab.attribute(css("[data-interval='A–C']"), "transform")
-    == "translate(89.0 -89.0) rotate(-135.0)"
+    == "translate(84.0 -84.0) rotate(-135.0)"
 }
 
 test "the wolf howls only when its fifth sounds, and beats too fast to draw are a blur" {

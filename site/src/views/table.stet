@@ -22,6 +22,7 @@ pub view Table() {
     on.pointercancel={hand.cancel(event)}
   >
     <Tabletop/>
+    <Wolf/>
     for note in 0..12 {
       <Seat note={note}/>
     }
@@ -29,7 +30,6 @@ pub view Table() {
     for root in 0..12 {
       <Plate root={root}/>
     }
-    <Wolf/>
   </svg>
 }
 
@@ -108,8 +108,6 @@ view Seat(note: Note) {
 view Plate(root: Note) {
   live error = bench.tuning.error(fifth(root))
   live is_locked = bench.tuning.is_locked(fifth(root))
-  live center =
-    Point.at(glide.seating.middle(root), (geometry.peg_radius + glide.seating.edge(root)) / 2.0)
 
   <g
     class="plate tinted"
@@ -118,7 +116,7 @@ view Plate(root: Note) {
     aria-label="Lock the plate {fifth(root).name()}"
     aria-pressed={@is_locked}
     data-tip="{fifth(root).name()} is {wording.width(@error)}. Click to lock or unlock it."
-    transform="translate({@center.svg()})"
+    transform="translate({glide.seating.plate(root).svg()})"
     style.--sourness={wording.sourness(@error)}
     on.click={bench.toggle_lock(fifth(root))}
     on.keydown.enter={bench.toggle_lock(fifth(root))}
@@ -134,11 +132,12 @@ view Wolf() {
   live is_held = bench.drag?.guest is some(:wolf(_))
 
   if bench.wolf_seat is some(seat) {
+    is_howling = player.sounding.intervals().has(fifth(seat))
     <Movable
       guest={:wolf(seat)}
       at={Point.at(
         if @is_held { hand.angle } else { glide.seating.middle(seat) },
-        geometry.wolf_radius,
+        glide.seating.wolf_radius(seat),
       )}
       aria-label="The wolf"
       aria-valuemin="0"
@@ -146,9 +145,9 @@ view Wolf() {
       aria-valuenow={seat}
       aria-valuetext={fifth(seat).name()}
     >
-      <WolfFace
-        mood={if player.sounding.intervals().has(fifth(seat)) { :howling } else { :watching }}
-      />
+      <g transform="scale({glide.seating.wolf_scale(seat)})">
+        <WolfFace mood={if is_howling { :howling } else { :watching }}/>
+      </g>
     </Movable>
   } else {
     <g transform="translate(-295 300)"><WolfFace mood={:asleep}/></g>

@@ -16,6 +16,10 @@
 .choices button[aria-pressed="true"] { background: #d9b36226; color: var(--gold) }
 .choices small { color: var(--muted-foreground) }
 
+@media (max-height: 46rem) {
+  .choices button { padding-block: 0.1rem }
+}
+
 @media (pointer: coarse) {
   .choices button { padding-block: 0.5rem }
 }
