@@ -58,3 +58,23 @@ test "the best cost is found from any start" (
   heard = chords.intervals_in(played)
   expect squared_error(favor(tuning, played), heard) == squared_error(favor(other, played), heard)
 }
+
+// With most of the circle locked, there are few enough tunings to try them all.
+test "no tuning scores better than the favored one" {
+  set_time_limit(120s)
+  var start = Tuning.equal()
+  for root in 3..12 { start.toggle_lock(fifth(root)) }
+  played = [Chord.on(1, :major), Chord.on(1, :minor), Chord.on(0, :major), Chord.on(2, :seventh)]
+  heard = chords.intervals_in(played)
+
+  var least = squared_error(start, heard)
+  for g in -400..=400 {
+    for d in -400..=400 {
+      other = Tuning.from_offsets([0, g, d, 0, 0, 0, 0, 0, 0, 0, 0, 0]) else continue
+      least = min(least, squared_error(other, heard))
+    }
+  }
+
+  expect squared_error(favor(start, played), heard) == least
+  expect least < squared_error(start, heard)
+}

@@ -102,3 +102,10 @@ pub fn Tuning.shift(edit self, party: Party, distance: Distance) -> Bool {
 fn shifted(offsets: Offsets, party: Party, distance: Distance) -> Offsets {
   arrays.filled_by(note => if party[note] { offsets[note] + distance } else { offsets[note] })
 }
+
+// Every move and retuning claims that it leaves the locks alone. This is what that means to her.
+pub proof fn locked_intervals_never_move(before: Tuning, after: Tuning, interval: Interval) {
+  require after.locks == before.locks and before.is_locked(interval)
+  claim after.offsets[interval.top()] - before.offsets[interval.top()]
+    == after.offsets[interval.root] - before.offsets[interval.root]
+}

@@ -15,3 +15,8 @@ test "a locked third keeps the wolf out of its four fifths" {
   to = each(0..12)
   expect trade_seats(edit tuning, 8, to) == (to >= 4)
 }
+
+test "between two fifths that are equally sour, the wolf stays where it was put" {
+  tuning = Tuning.from_offsets([0, 500, 0, 0, 500, 0, 0, 0, 0, 0, 0, 0]) else panic("it's in range")
+  expect seat(tuning) == 1 and seat(tuning, preferred: 4) == 4
+}

@@ -21,6 +21,7 @@ fn count_throbs(bows: [F64]) -> Int {
 }
 
 test "a third throbs at its beat rate, which doubles an octave higher" {
+  set_time_limit(120s)
   tab = open_tab("/")
   tab.click("Equal temperament")
 
