@@ -1,6 +1,5 @@
 // A tuning of the twelve notes, with its locks. Only `shift` changes a pitch, so every drag and
 // retuning keeps the rules that are claimed here.
-import arrays
 import ./intervals { Interval, Offsets, excess, fifth }
 import ./notes { Note }
 
@@ -72,17 +71,21 @@ pub fn Tuning.can_move_alone(self, party: Party) -> Bool {
 pub fn Tuning.party_of(self, note: Note) -> Party {
   claim result[note] and @can_move_alone(result)
 
-  var groups: [Int; 12] = arrays.filled_by(other => other)
+  var groups = List.filled_by(12, other => other)
   for lock in @locks {
     (kept, merged) = (groups[lock.interval.root], groups[lock.interval.top()])
-    groups = arrays.map(groups, group => if group == merged { kept } else { group })
+    groups = groups.map(group => if group == merged { kept } else { group })
   }
 
   party_where(other => groups[other] == groups[note])
 }
 
 pub fn party_where(is_member: fn(Note) -> Bool) -> Party {
-  arrays.filled_by(note => is_member(note))
+  claim every note in 0..12 { result[note] == is_member(note) }
+
+  var party = [false; 12]
+  for note in 0..12 { party[note] = is_member(note) }
+  party
 }
 
 // Sharpens the party's notes. Returns false, and does nothing, if a lock or a limit is in the way.
@@ -100,7 +103,16 @@ pub fn Tuning.shift(edit self, party: Party, distance: Distance) -> Bool {
 }
 
 fn shifted(offsets: Offsets, party: Party, distance: Distance) -> Offsets {
-  arrays.filled_by(note => if party[note] { offsets[note] + distance } else { offsets[note] })
+  claim every note in 0..12 {
+    result[note] == offsets[note] + (if party[note] { distance } else { 0 })
+  }
+
+  var moved = offsets
+  for note in 0..12 {
+    if party[note] { moved[note] += distance }
+  }
+
+  moved
 }
 
 // Every move and retuning claims that it leaves the locks alone. This is what that means to her.
