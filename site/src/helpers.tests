@@ -51,3 +51,19 @@ pub fn ringing() -> Text {
 pub fn keys_down(tab: BrowserTab) -> Int { tab.count(css(".key[aria-pressed=true]")) }
 
 pub fn played(tab: BrowserTab) -> Text { tab.texts(css(".played .chord")).join(" ") }
+
+// How far the string bows in each frame. Its path begins "M x 0 Q 0 bow".
+pub fn watch_string(tab: BrowserTab, selector: Str, seconds: Int) -> List<F64> {
+  List.filled_by(seconds * 50, _ => {
+    wait(20ms)
+    path = tab.attribute(css(selector), "d") else panic("there's no path")
+    path.split(' ').list()[5].to_float() else panic("the path has another form")
+  })
+}
+
+pub fn count_throbs(bows: [F64]) -> Int {
+  half = (bows.max() else 0.0) / 2.0
+  List
+    .filled_by(bows.size - 1, at => bows[at] > half >= bows[at + 1])
+    .count(is_crossing => is_crossing)
+}

@@ -1,5 +1,5 @@
 import test_tabs { BrowserTab, css, open_tab, wait }
-import ../helpers { SilentStrings, meantone, plates, wolf_report }
+import ../helpers { SilentStrings, count_throbs, meantone, plates, watch_string, wolf_report }
 import ../sound/strings { Strings }
 
 with test_tabs, Strings = SilentStrings {}
@@ -19,6 +19,12 @@ test "the last chord's intervals are listed, even after it has faded" {
   // The notes are at 220, 275 and 328.977 Hz.
   expect rows(tab)
     == "A3–E4, 165 units narrow, 2.0/s, A3–C♯4, pure, 0.0/s, C♯4–E4, 165 units narrow, 5.1/s"
+}
+
+test "a row's string throbs at the rate beside it" {
+  tab = open_tab("/")
+  tab.click("A major")
+  expect count_throbs(watch_string(tab, ".beats li:last-child .throb", 1)) == 5
 }
 
 test "a narrow fifth that's inverted is a wide fourth" {

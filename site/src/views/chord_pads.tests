@@ -13,6 +13,12 @@ test "the sour chords move with the wolf" {
   expect tab.texts(css(".pad small"))[4..11].join(" ") == "134 134 1102 1102 1102 968 134"
 }
 
+test "a chord's color follows its score" {
+  tab = open_tab("/")
+  expect tab.attribute("C major", "style") == "--sourness: 0.23;"
+  expect tab.attribute("B major", "style") == "--sourness: 1;"
+}
+
 test "a chord rings for three seconds, or until the next" {
   tab = open_tab("/")
   tab.click("C minor")

@@ -1,23 +1,11 @@
 import test_tabs { BrowserTab, css, open_blank_tab, open_tab, wait }
-import ../helpers { SilentStrings }
+import ../helpers { SilentStrings, count_throbs, watch_string }
 import ../sound/strings { Strings }
 
 with test_tabs, Strings = SilentStrings {}
 
-// How far the string bows in each frame. Its path begins "M x 0 Q 0 bow".
 fn watch(tab: BrowserTab, name: Str, seconds: Int) -> List<F64> {
-  List.filled_by(seconds * 50, _ => {
-    wait(20ms)
-    path = tab.attribute(css("[data-interval='{name}'] path"), "d") else panic("there's no path")
-    path.split(' ').list()[5].to_float() else panic("the path has another form")
-  })
-}
-
-fn count_throbs(bows: [F64]) -> Int {
-  half = (bows.max() else 0.0) / 2.0
-  List
-    .filled_by(bows.size - 1, at => bows[at] > half >= bows[at + 1])
-    .count(is_crossing => is_crossing)
+  watch_string(tab, "[data-interval='{name}'] path", seconds)
 }
 
 test "a third throbs at its beat rate, which doubles an octave higher" {
