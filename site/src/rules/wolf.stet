@@ -41,6 +41,13 @@ pub fn trade_seats(edit tuning: Tuning, from: Note, to: Note) -> Bool {
     if not tuning.shift(notes_between(to, from), -distance) { return false }
   }
 
+  // Only the two fifths at the ends of the party have changed.
+  prove tuning.error(fifth(from)) == (old tuning).error(fifth(to))
+  prove tuning.error(fifth(to)) == (old tuning).error(fifth(from))
+  prove every root in 0..12 {
+    root == from or root == to or tuning.error(fifth(root)) == (old tuning).error(fifth(root))
+  }
+
   moves.restore_pitch(edit tuning)
   true
 }
