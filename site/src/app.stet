@@ -11,11 +11,11 @@ import ./views/chord_pads { ChordPads }
 import ./views/explanation { Explanation }
 import ./views/keyboard { Keyboard }
 import ./views/ledger { Ledger }
-import ./views/toolbar { Toolbar }
 import ./views/piece_panel { PiecePanel }
 import ./views/score_panel { ScorePanel }
 import ./views/table { Table }
 import ./views/temperament_panel { TemperamentPanel, WolfReport }
+import ./views/toolbar { Toolbar }
 
 with Strings = Harpsichord {}
 

@@ -1,4 +1,5 @@
 // The picture of the table, with a seat for each note and a plate for each fifth.
+import ../rules/geometry { Point, picture_size }
 import ../rules/intervals { fifth }
 import ../rules/notes { Note }
 import ../rules/tuning { max_offset }
@@ -6,7 +7,6 @@ import ../state/bench
 import ../state/glide
 import ../state/hand
 import ../state/player
-import ../rules/geometry { Point, picture_size }
 import ./cloth { Cloth, Padlock }
 import ./wolf_face { WolfFace }
 import ./wording
