@@ -1,4 +1,3 @@
-import widgets/dialog
 import widgets/shortcuts { Command }
 import widgets/toasts
 import widgets/tooltips
@@ -65,7 +64,6 @@ view Page() {
       <Explanation/>
       <Ledger/>
     </div>
-    <dialog.ConfirmDialog/>
     <toasts.ToastList/>
     <tooltips.Tooltips/>
   </main>

@@ -1,11 +1,11 @@
 // The chords that were just played, their score, and the two retunings that the page can make.
 import icons { Icon }
-import widgets/dialog
 import widgets/toasts
 import ../rules/chords
 import ../rules/retune
 import ../state/bench
 import ../state/recent
+import ./rounding_question { RoundingQuestion }
 import ./wording
 
 fn favor_chords() {
@@ -20,26 +20,15 @@ fn favor_chords() {
   )
 }
 
-// Equal keys may be worse for her chords, and the page never makes that trade by itself.
-action round_table() {
-  skip if running
+pub view ScorePanel() {
+  var is_asking = false
 
-  after = chords.score(retune.approach(bench.tuning, :equal), recent.played)
-  if after > recent.score {
-    detail = "The error score for your chords would rise from {recent.score} to {after}."
-    is_wanted = await dialog.confirm(
-      "Trade your chords for equal keys?",
-      detail: detail,
-      accept: "Round it anyway",
-      decline: "Keep my tuning",
-    )
-    if not is_wanted { return }
+  // Equal keys may be worse for her chords, and the page never makes that trade by itself.
+  fn round_table() {
+    @is_asking = chords.score(retune.approach(bench.tuning, :equal), recent.played) > recent.score
+    if not @is_asking { bench.choose(:equal) }
   }
 
-  bench.choose(:equal)
-}
-
-pub view ScorePanel() {
   <section class="panel">
     <h2>"What you’ve played"</h2>
     <div class="played" tabindex="-1">
@@ -66,6 +55,7 @@ pub view ScorePanel() {
       <button on.click={round_table()}>"Round the table"</button>
     </div>
   </section>
+  if @is_asking { <RoundingQuestion on.close={@is_asking = false}/> }
 }
 
 view PlayedChords() {

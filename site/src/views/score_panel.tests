@@ -1,4 +1,4 @@
-import test_tabs { BrowserTab, css, open_tab, role }
+import test_tabs { BrowserTab, css, open_tab, role, wait }
 import ../helpers { SilentStrings, equal, meantone, plates, played }
 import ../sound/strings { Strings }
 
@@ -77,4 +77,42 @@ test "rounding the table worsens the score only if she agrees" {
   tab.click("Round the table")
   tab.click("Round it anyway")
   expect plates(tab) == equal and score(tab) == "369"
+}
+
+test "the question's scores follow a piece that plays on behind it" {
+  tab = open_tab("/")
+  tab.set_frame_rate(2)
+  tab.type("Piece", "All twelve keys")
+  tab.click("Play")
+  wait(1s)
+  tab.click("Round the table")
+  expect tab.has_text(role(:dialog), "would rise from 134 to 369.")
+  always(() => tab.has_text(role(:dialog), " from {score(tab)} to 369."), () => wait(15s))
+  expect score(tab) == "720" and tab.has_text(role(:dialog), "would fall from 720 to 369.")
+  tab.click("Round it anyway")
+  expect plates(tab) == equal and score(tab) == "369" and tab.count(role(:dialog)) == 0
+}
+
+test "with a lock in the way, the question still gives the score that rounding then leaves" {
+  tab = open_tab("/")
+  tab.set_frame_rate(2)
+  for label in ["Lock the plate G♯–E♭", "Vallotti", "C major", "Favor my chords", "Play"] {
+    tab.click(label)
+  }
+
+  tab.click("Round the table")
+  at_first = tab.texts(css("dialog p"))
+  wait(8s)
+  (question, before) = (tab.texts(css("dialog p")), score(tab))
+  tab.click("Round it anyway")
+  expect question != at_first and question[0].ends_with(" from {before} to {score(tab)}.")
+}
+
+test "Escape, or a stray Enter, answers the question with a no" {
+  tab = open_tab("/")
+  tab.click("C major")
+  tab.click("Round the table")
+  expect tab.count(role(:dialog)) == 1
+  tab.press(each("escape", "enter"))
+  expect tab.count(role(:dialog)) == 0 and plates(tab) == meantone
 }

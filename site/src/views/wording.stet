@@ -14,7 +14,13 @@ pub fn width(error: Int) -> Text {
 
 pub fn cents(units: Int) -> Text { "{intervals.to_cents(units.abs()).to_fixed(1)} cents" }
 
+pub fn change(from: Int, to: Int) -> Text {
+  if to == from { return "stay at {from}" }
+  "{if to > from { "rise" } else { "fall" }} from {from} to {to}"
+}
+
 // This goes from 0 for pure to 1 for as sour as a wolf, and the style sheet turns it into a color.
 pub fn sourness(error: Int) -> F64 { min(F64(error.abs()) / 850.0, 1.0).pow(0.8).round_to(2) }
 
 expect [-1, 0, 1095].map(error => width(error)) == ["1 unit narrow", "pure", "1095 units wide"]
+expect [4, 5, 6].map(to => change(5, to)) == ["fall from 5 to 4", "stay at 5", "rise from 5 to 6"]
