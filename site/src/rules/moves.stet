@@ -6,20 +6,39 @@ import ./tuning { Distance, Party, Tuning, max_offset }
 // A dragged note clicks into place when it comes this near to making an interval pure.
 const snap_distance = 24
 
-// Moves the party as much of the way as the limits allow.
-fn slide(edit tuning: Tuning, party: Party, wanted: Int) {
+// The party alone has moved, and no further than was wanted. If it has stopped short, one unit more
+// would pass a limit.
+spec fn has_slid(before: Tuning, after: Tuning, party: Party, wanted: Int, moved: Int) -> Bool {
+  (0 <= moved <= wanted or wanted <= moved <= 0)
+    and (moved == wanted or not before.has_room(party, moved + wanted.sign()))
+    and every note in 0..12 {
+      after.offsets[note] == before.offset_after(party, moved, note)
+    }
+}
+
+// Moves the party as much of the way as the limits allow, and returns how far that was.
+fn slide(edit tuning: Tuning, party: Party, wanted: Int) -> ignorable Distance {
+  proved require party.has(true) and tuning.can_move_alone(party)
   claim tuning.locks == old tuning.locks
+  claim has_slid(old tuning, tuning, party, wanted, result)
 
   var distance: Distance = wanted.clamp(-2 * max_offset, 2 * max_offset)
   while distance != 0 {
-    if tuning.shift(party, distance) { return }
+    invariant tuning == old tuning
+    invariant 0 <= distance <= wanted or wanted <= distance <= 0
+    invariant distance == wanted or not (old tuning).has_room(party, distance + wanted.sign())
+
+    if tuning.shift(party, distance) { break }
     distance -= distance.sign()
   }
+
+  distance
 }
 
-// Sharpens a note, and any that are locked to it.
-pub fn nudge(edit tuning: Tuning, note: Note, distance: Int) {
+// Sharpens a note, and any that are locked to it. Returns how far they went.
+pub fn nudge(edit tuning: Tuning, note: Note, distance: Int) -> ignorable Distance {
   claim tuning.locks == old tuning.locks
+  claim has_slid(old tuning, tuning, (old tuning).party_of(note), distance, result)
 
   slide(edit tuning, tuning.party_of(note), distance)
 }
@@ -56,6 +75,10 @@ pub fn make_pure(edit tuning: Tuning, interval: Interval) -> Bool {
 pub fn restore_pitch(edit tuning: Tuning) {
   claim tuning.locks == old tuning.locks
   claim every interval: Interval { tuning.error(interval) == (old tuning).error(interval) }
+
+  // A stays sharp only if some note can go no flatter, and the other way round.
+  claim if tuning.offsets[notes.note_a] > 0 { tuning.offsets.has(-max_offset) }
+  claim if tuning.offsets[notes.note_a] < 0 { tuning.offsets.has(max_offset) }
 
   slide(edit tuning, [true; 12], -tuning.offsets[notes.note_a])
 }

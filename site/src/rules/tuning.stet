@@ -54,6 +54,9 @@ pub fn Tuning.toggle_lock(edit self, interval: Interval) {
   claim @offsets == old @offsets
   claim @is_locked(interval) != old @is_locked(interval)
   claim every lock in old @locks { lock.interval == interval or @locks.has(lock) }
+  claim every other: Interval {
+    other == interval or @is_locked(other) == (old self).is_locked(other)
+  }
 
   if @is_locked(interval) {
     @locks.retain(lock => lock.interval != interval)
@@ -71,8 +74,23 @@ pub fn Tuning.can_move_alone(self, party: Party) -> Bool {
 pub fn Tuning.party_of(self, note: Note) -> Party {
   claim result[note] and @can_move_alone(result)
 
+  // It has no note that the locks would let it leave behind.
+  claim every party: Party {
+    if party[note] and @can_move_alone(party) {
+      every other in 0..12 { party[other] or not result[other] }
+    }
+  }
+
   var groups = List.filled_by(12, other => other)
   for lock in @locks {
+    invariant every party: Party {
+      if @can_move_alone(party) {
+        every one in 0..12 {
+          every other in 0..12 { groups[one] != groups[other] or party[one] == party[other] }
+        }
+      }
+    }
+
     (kept, merged) = (groups[lock.interval.root], groups[lock.interval.top()])
     groups = groups.map(group => if group == merged { kept } else { group })
   }
@@ -88,10 +106,25 @@ pub fn party_where(is_member: fn(Note) -> Bool) -> Party {
   party
 }
 
+// Where a note would be, if the party were sharper by this distance.
+pub spec fn Tuning.offset_after(self, party: Party, distance: Int, note: Note) -> Int {
+  @offsets[note] + (if party[note] { distance } else { 0 })
+}
+
+// Whether every note and fifth would then be within its limits.
+pub spec fn Tuning.has_room(self, party: Party, distance: Int) -> Bool {
+  every note in 0..12 {
+    lower = @offset_after(party, distance, note)
+    upper = @offset_after(party, distance, fifth(note).top())
+    -max_offset <= lower <= max_offset and upper - lower - excess / 12 >= narrowest_fifth
+  }
+}
+
 // Sharpens the party's notes. Returns false, and does nothing, if a lock or a limit is in the way.
 pub fn Tuning.shift(edit self, party: Party, distance: Distance) -> Bool {
   spec wanted = shifted(old @offsets, party, distance)
   claim result == (old @can_move_alone(party) and is_playable(wanted))
+  claim result == (old @can_move_alone(party) and (old self).has_room(party, distance))
   claim @offsets == if result { wanted } else { old @offsets }
   claim @locks == old @locks
 
