@@ -1,7 +1,7 @@
 // The changes that someone makes by hand.
 import ./intervals { Interval }
 import ./notes { Note }
-import ./tuning { Distance, Party, Tuning, max_offset }
+import ./tuning { Distance, Party, Tuning, max_offset, tied_notes_move_together }
 
 // A dragged note clicks into place when it comes this near to making an interval pure.
 const snap_distance = 24
@@ -62,13 +62,29 @@ pub fn snapped(tuning: Tuning, note: Note, distance: Int) -> Int {
 pub fn make_pure(edit tuning: Tuning, interval: Interval) -> Bool {
   claim tuning.locks == old tuning.locks
   claim if result { tuning.error(interval) == 0 } else { tuning == old tuning }
+  claim differs_only_at(interval, old tuning, tuning)
+
+  // It's refused only if no way of moving the two notes, and those tied to them, would do.
+  claim every other: Tuning {
+    if differs_only_at(interval, old tuning, other) and other.error(interval) == 0 { result }
+  } by {
+    tied_notes_move_together(old tuning, other, interval.root)
+    tied_notes_move_together(old tuning, other, interval.top())
+  }
 
   var trial = tuning
-  nudge(edit trial, interval.top(), -trial.error(interval))
-  nudge(edit trial, interval.root, trial.error(interval))
+  slide(edit trial, tuning.party_of(interval.top()), -trial.error(interval))
+  slide(edit trial, tuning.party_of(interval.root), trial.error(interval))
   if trial.error(interval) != 0 { return false }
   tuning = trial
   true
+}
+
+spec fn differs_only_at(interval: Interval, tuning: Tuning, other: Tuning) -> Bool {
+  (lower, upper) = (tuning.party_of(interval.root), tuning.party_of(interval.top()))
+  other.locks == tuning.locks and every note in 0..12 {
+    lower[note] or upper[note] or other.offsets[note] == tuning.offsets[note]
+  }
 }
 
 // Moves the whole instrument toward concert pitch.

@@ -46,3 +46,14 @@ test "a third can't be made pure while its four fifths are locked" {
   for root in 0..4 { tuning.toggle_lock(fifth(root)) }
   expect not make_pure(edit tuning, Interval { root: 0, kind: :major_third })
 }
+
+test "a fifth can't be made pure while both its notes are at their neighbors' elbows" {
+  var tuning = Tuning.equal()
+  for (note, distance) in [(0, 100), (2, -2000), (11, 2000)] { nudge(edit tuning, note, distance) }
+  expect not make_pure(edit tuning, fifth(0))
+  nudge(edit tuning, 2, 100)
+  nudge(edit tuning, 11, -59)
+  expect not make_pure(edit tuning, fifth(0))
+  nudge(edit tuning, 11, -1)
+  expect make_pure(edit tuning, fifth(0))
+}

@@ -154,3 +154,16 @@ pub proof fn locked_intervals_never_move(before: Tuning, after: Tuning, interval
   claim after.offsets[interval.top()] - before.offsets[interval.top()]
     == after.offsets[interval.root] - before.offsets[interval.root]
 }
+
+pub proof fn tied_notes_move_together(before: Tuning, after: Tuning, note: Note) {
+  require after.locks == before.locks
+
+  moved = after.offsets[note] - before.offsets[note]
+  claim every other in 0..12 {
+    if before.party_of(note)[other] { after.offsets[other] == before.offsets[other] + moved }
+  }
+
+  prove before.can_move_alone(
+    party_where(other => after.offsets[other] == before.offsets[other] + moved)
+  )
+}
