@@ -1,7 +1,7 @@
 // The changes that someone makes by hand.
 import ./intervals { Interval }
 import ./notes { Note }
-import ./tuning { Distance, Party, Tuning, max_offset, tied_notes_move_together }
+import ./tuning { Distance, Party, Tuning, max_offset, party_where, tied_notes_move_together }
 
 // A dragged note clicks into place when it comes this near to making an interval pure.
 const snap_distance = 24
@@ -84,6 +84,44 @@ spec fn differs_only_at(interval: Interval, tuning: Tuning, other: Tuning) -> Bo
   (lower, upper) = (tuning.party_of(interval.root), tuning.party_of(interval.top()))
   other.locks == tuning.locks and every note in 0..12 {
     lower[note] or upper[note] or other.offsets[note] == tuning.offsets[note]
+  }
+}
+
+// Sharpens the party against the other notes. If it runs out of room, they come down instead.
+pub fn shift_against_rest(edit tuning: Tuning, party: Party, distance: Int) -> Bool {
+  proved require party.has(true) and party.has(false)
+  claim tuning.locks == old tuning.locks
+  claim if result {
+    is_shifted_against_rest(old tuning, tuning, party, distance)
+  } else {
+    tuning == old tuning
+  }
+
+  claim every other: Tuning {
+    if other.locks == old tuning.locks
+        and is_shifted_against_rest(old tuning, other, party, distance) {
+      result
+    }
+  }
+
+  if not tuning.can_move_alone(party) { return distance == 0 }
+  var trial = tuning
+  rest = Distance.of(distance - slide(edit trial, party, distance)) else return false
+  if not trial.shift(party_where(note => not party[note]), -rest) { return false }
+  tuning = trial
+  true
+}
+
+// It's as if the party alone had moved, apart from the pitch of the whole instrument.
+pub spec fn is_shifted_against_rest(
+  before: Tuning,
+  after: Tuning,
+  party: Party,
+  distance: Int,
+) -> Bool {
+  drift = after.offsets[0] - before.offset_after(party, distance, 0)
+  every note in 0..12 {
+    after.offsets[note] == before.offset_after(party, distance, note) + drift
   }
 }
 

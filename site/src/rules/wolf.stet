@@ -2,7 +2,7 @@
 import ./intervals { Interval, fifth }
 import ./moves
 import ./notes { Note }
-import ./tuning { Distance, Party, Tuning, party_where }
+import ./tuning { Party, Tuning, party_where }
 
 // A fifth howls once it's about ten cents from pure.
 pub const least_error = 300
@@ -28,28 +28,46 @@ pub fn seat(tuning: Tuning, preferred: Note = 0) -> Note? {
 // Has two fifths trade errors. Returns false, and does nothing, if a lock or a limit is in the way.
 pub fn trade_seats(edit tuning: Tuning, from: Note, to: Note) -> Bool {
   claim tuning.locks == old tuning.locks
-  claim every root in 0..12 {
-    source = if result and root == to { from } else if result and root == from { to } else { root }
-    tuning.error(fifth(root)) == (old tuning).error(fifth(source))
+  claim if result { has_traded(old tuning, tuning, from, to) } else { tuning == old tuning }
+
+  // It's refused only if no tuning at all has the same locks and the traded fifths.
+  claim every other: Tuning {
+    if other.locks == old tuning.locks and has_traded(old tuning, other, from, to) { result }
+  } by {
+    if from != to { trade_is_a_shift(old tuning, other, from, to) }
   }
 
   if from == to { return true }
-  distance = Distance.of(tuning.error(fifth(to)) - tuning.error(fifth(from))) else return false
-
-  // The notes on one side of the table can go up, or those on the other side can come down.
-  if not tuning.shift(notes_between(from, to), distance) {
-    if not tuning.shift(notes_between(to, from), -distance) { return false }
-  }
-
-  // Only the two fifths at the ends of the party have changed.
-  prove tuning.error(fifth(from)) == (old tuning).error(fifth(to))
-  prove tuning.error(fifth(to)) == (old tuning).error(fifth(from))
-  prove every root in 0..12 {
-    root == from or root == to or tuning.error(fifth(root)) == (old tuning).error(fifth(root))
-  }
-
+  distance = tuning.error(fifth(to)) - tuning.error(fifth(from))
+  if not moves.shift_against_rest(edit tuning, notes_between(from, to), distance) { return false }
+  proof trade_is_a_shift(old tuning, tuning, from, to)
   moves.restore_pitch(edit tuning)
   true
+}
+
+// The two fifths have each other's errors, and the other ten have their own.
+spec fn has_traded(before: Tuning, after: Tuning, from: Note, to: Note) -> Bool {
+  after.error(fifth(from)) == before.error(fifth(to))
+    and after.error(fifth(to)) == before.error(fifth(from))
+    and every root in 0..12 {
+      root == from or root == to or after.error(fifth(root)) == before.error(fifth(root))
+    }
+}
+
+proof fn trade_is_a_shift(before: Tuning, after: Tuning, from: Note, to: Note) {
+  require from != to
+
+  party = notes_between(from, to)
+  distance = before.error(fifth(to)) - before.error(fifth(from))
+  claim has_traded(before, after, from, to)
+    == moves.is_shifted_against_rest(before, after, party, distance)
+
+  if has_traded(before, after, from, to) {
+    prove every note in 0..12 {
+      after.offsets[note] - before.offset_after(party, distance, note)
+        == after.offsets[0] - before.offset_after(party, distance, 0)
+    }
+  }
 }
 
 // The notes that sit clockwise from one fifth, as far as another.

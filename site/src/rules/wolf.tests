@@ -20,3 +20,24 @@ test "between two fifths that are equally sour, the wolf stays where it was put"
   tuning = Tuning.from_offsets([0, 500, 0, 0, 500, 0, 0, 0, 0, 0, 0, 0]) else panic("it's in range")
   expect seat(tuning) == 1 and seat(tuning, preferred: 4) == 4
 }
+
+test "the two sides of the table share a move that neither has room for alone" {
+  var tuning = Temperament.meantone.tuning()
+  moves.nudge(edit tuning, notes.note_a, -300)
+  expect trade_seats(edit tuning, 8, 2)
+  expect tuning.offsets == [-945, -1050, -1155, 0, 195, 90, -15, -120, -225, -630, -735, -840]
+}
+
+test "the wolf can spread the notes across their whole range, and not one unit more" {
+  sharpness = each(1440, 1439)
+  var tuning = Tuning.from_offsets([-721, 720, 0, 0, sharpness, 720, 0, 0, 0, 0, 0, 0])
+    else panic("it's in range")
+  expect trade_seats(edit tuning, 0, 2) == (sharpness == 1439)
+}
+
+test "a lock is no obstacle to a trade that moves nothing" {
+  var tuning =
+    Tuning.from_offsets([0, 500, 0, 0, 500, 0, 0, 0, 0, 0, 0, 0]) else panic("it's in range")
+  tuning.toggle_lock(fifth(4))
+  expect trade_seats(edit tuning, 1, 4)
+}
