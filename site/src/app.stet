@@ -1,6 +1,7 @@
 import widgets/shortcuts { Command }
 import widgets/toasts
 import widgets/tooltips
+import ./rules/workbench { Workbench }
 import ./sound/harpsichord { Harpsichord }
 import ./sound/strings { Strings }
 import ./state/bench
@@ -8,6 +9,7 @@ import ./state/player
 import ./views/beats_panel { BeatsPanel }
 import ./views/chord_pads { ChordPads }
 import ./views/explanation { Explanation }
+import ./views/interval_buttons { IntervalButtons }
 import ./views/keyboard { Keyboard }
 import ./views/ledger { Ledger }
 import ./views/piece_panel { PiecePanel }
@@ -17,6 +19,12 @@ import ./views/temperament_panel { TemperamentPanel, WolfReport }
 import ./views/toolbar { Toolbar }
 
 with Strings = Harpsichord {}
+
+// Nothing starts again with a new workbench, which would know nothing of her locks.
+claim never uses Workbench.new except [bench.work]
+
+// Only a plate or a padlock button locks or unlocks anything.
+claim never uses Workbench.toggle_lock except [table.Plate, IntervalButtons]
 
 type Shortcut = undo | redo | stop
 

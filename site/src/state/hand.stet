@@ -1,6 +1,7 @@
 // Moves someone round the table, by the pointer or the arrow keys.
 import ../rules/geometry { Point, Seating }
-import ./bench { Guest }
+import ../rules/workbench { Guest }
+import ./bench
 import ./player
 
 // `turned` adds up the degrees, so that a long drag doesn't wrap round to the other side.

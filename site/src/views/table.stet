@@ -3,6 +3,7 @@ import ../rules/geometry { Point, picture_size }
 import ../rules/intervals { fifth }
 import ../rules/notes { Note }
 import ../rules/tuning { max_offset }
+import ../rules/workbench { Guest }
 import ../state/bench
 import ../state/glide
 import ../state/hand
@@ -63,7 +64,7 @@ fn arrow_distance(event: KeyEvent) -> Int {
 
 // Someone who can be moved by a drag or by the arrow keys. The empty handler keeps the pointer's
 // moves coming, and they bubble up to the picture.
-view Movable(guest: bench.Guest, at: Point, children: view(), ...g) {
+view Movable(guest: Guest, at: Point, children: view(), ...g) {
   <g
     ...
     class="movable"

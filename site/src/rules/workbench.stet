@@ -1,0 +1,149 @@
+// The tuning that's being worked on, with its history and any drag. The page can change its tuning
+// only by these methods, so their claims cover whatever she does.
+import extra/undo
+import ./chords { Chord }
+import ./intervals { Interval }
+import ./moves
+import ./notes { Note }
+import ./retune
+import ./temperaments { Temperament }
+import ./tuning { Tuning }
+import ./wolf
+
+pub type Guest = note(Note) | wolf(seat: Note)
+
+// Each move of a drag starts again from `before`, so that dragging back leaves no trace.
+pub data Drag { guest: Guest, before: Tuning, is_blocked: Bool = false }
+
+pub type Workbench {
+  pub readonly tuning: Tuning,
+  pub readonly drag: Drag? = none,
+  history: undo.History<Tuning> = undo.History<Tuning>.new(),
+  seat_given_to_wolf: Note = 0,
+}
+  // Locked intervals never move.
+  claim every pub method {
+    every lock in old @tuning.locks {
+      @tuning.error(lock.interval) == (old @tuning).error(lock.interval)
+    }
+  }
+  // A lock comes or goes only when she asks for that.
+  claim every pub method except [toggle_lock, undo, redo] { @tuning.locks == old @tuning.locks }
+  claim if @drag is some(drag) { drag.before.locks == @tuning.locks }
+
+pub fn Workbench.new(tuning: Tuning) -> Workbench { Workbench { tuning } }
+
+pub fn Workbench.wolf_seat(self) -> Note? { wolf.seat(@tuning, preferred: @seat_given_to_wolf) }
+
+pub fn Workbench.can_undo(self) -> Bool { @history.can_undo() }
+
+pub fn Workbench.can_redo(self) -> Bool { @history.can_redo() }
+
+// Any other change ends a drag, whose next move would otherwise wipe that change out.
+fn Workbench.commit(edit self, next: Tuning) {
+  claim @tuning == next and @drag is none
+
+  @drop()
+  if next != @tuning { @history.record(replace(edit @tuning, next)) }
+}
+
+pub fn Workbench.undo(edit self) {
+  @drop()
+  var earlier = copy @tuning
+  if @history.undo(edit earlier) { @restore(earlier) }
+}
+
+pub fn Workbench.redo(edit self) {
+  @drop()
+  var later = copy @tuning
+  if @history.redo(edit later) { @restore(later) }
+}
+
+// A step changes either pitches or locks, and never both. No claim can see the steps inside a
+// History, so this checks each one that comes out.
+fn Workbench.restore(edit self, step: Tuning) {
+  proved require @drag is none
+
+  if step.locks != @tuning.locks and step.offsets != @tuning.offsets {
+    panic("a step in the history changes both pitches and locks")
+  }
+
+  @tuning = step
+}
+
+pub fn Workbench.choose(edit self, wanted: Temperament) {
+  @commit(retune.approach(@tuning, wanted))
+}
+
+pub fn Workbench.favor(edit self, played: [Chord]) { @commit(retune.favor(@tuning, played)) }
+
+pub fn Workbench.toggle_lock(edit self, interval: Interval) {
+  claim @tuning.offsets == old @tuning.offsets
+  claim every other: Interval {
+    (@tuning.is_locked(other) != (old @tuning).is_locked(other)) == (other == interval)
+  }
+
+  var next = copy @tuning
+  next.toggle_lock(interval)
+  @commit(next)
+}
+
+pub fn Workbench.nudge(edit self, note: Note, distance: Int) {
+  var next = copy @tuning
+  moves.nudge(edit next, note, distance)
+  @commit(next)
+}
+
+pub fn Workbench.make_pure(edit self, interval: Interval) -> Bool {
+  var next = copy @tuning
+  if not moves.make_pure(edit next, interval) { return false }
+  @commit(next)
+  true
+}
+
+// Sends the wolf to the nearest seat that will have it. `direction` is 1 for clockwise, or -1.
+pub fn Workbench.shoo_wolf(edit self, direction: Int) -> Bool {
+  from = @wolf_seat() else return false
+  var next = copy @tuning
+  for step in 1..12 {
+    to = (from + step * direction).floor_mod(12)
+    if wolf.trade_seats(edit next, from, to) {
+      @seat_given_to_wolf = to
+      @commit(next)
+      return true
+    }
+  }
+
+  false
+}
+
+pub fn Workbench.pick_up(edit self, guest: Guest) {
+  @drop()
+  @drag = Drag { guest, before: @tuning }
+}
+
+pub fn Workbench.drag_note(edit self, distance: Int) {
+  some(Drag { guest: :note(note), before, .. }) = @drag else return
+  var next = before
+  moves.nudge(edit next, note, moves.snapped(before, note, distance))
+  @tuning = next
+}
+
+pub fn Workbench.drag_wolf(edit self, to: Note) {
+  some(Drag { guest: :wolf(from), before, .. }) = @drag else return
+  var next = before
+  has_moved = wolf.trade_seats(edit next, from, to)
+  if has_moved { (@tuning, @seat_given_to_wolf) = (next, to) }
+  if edit @drag is some(drag) { drag.is_blocked = not has_moved }
+}
+
+pub fn Workbench.drop(edit self) {
+  claim @tuning == old @tuning and @drag is none
+
+  ended = @drag.take() else return
+  if ended.before != @tuning { @history.record(ended.before) }
+}
+
+pub fn Workbench.cancel_drag(edit self) {
+  if @drag.take() is some(canceled) { @tuning = canceled.before }
+}
