@@ -6,6 +6,8 @@ import ./sound/harpsichord { Harpsichord }
 import ./sound/strings { Strings }
 import ./state/bench
 import ./state/player
+import ./state/recent
+import ./state/tuner
 import ./views/beats_panel { BeatsPanel }
 import ./views/chord_pads { ChordPads }
 import ./views/explanation { Explanation }
@@ -13,6 +15,7 @@ import ./views/interval_buttons { IntervalButtons }
 import ./views/keyboard { Keyboard }
 import ./views/ledger { Ledger }
 import ./views/piece_panel { PiecePanel }
+import ./views/rounding_question { RoundingQuestion }
 import ./views/score_panel { ScorePanel }
 import ./views/table { Table }
 import ./views/temperament_panel { TemperamentPanel, WolfReport }
@@ -25,6 +28,15 @@ claim never uses Workbench.new except [bench.work]
 
 // Only a plate or a padlock button locks or unlocks anything.
 claim never uses Workbench.toggle_lock except [table.Plate, IntervalButtons]
+
+// A retuning is judged by the chords that the page shows as played.
+claim before bench.favor(played) { played == recent.played }
+claim before bench.round(played) { played == recent.played }
+claim never uses Workbench.favor except [bench.favor]
+claim never uses Workbench.round except [bench.round]
+
+// `choose` pays no heed to the score, so she has to pick a temperament, or press "Round it anyway".
+claim never uses Workbench.choose except [TemperamentPanel, rounding_question.RoundAnyway]
 
 type Shortcut = undo | redo | stop
 
@@ -72,6 +84,7 @@ view Page() {
       <Explanation/>
       <Ledger/>
     </div>
+    if tuner.is_asking { <RoundingQuestion/> }
     <toasts.ToastList/>
     <tooltips.Tooltips/>
   </main>

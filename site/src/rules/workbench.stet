@@ -1,7 +1,7 @@
 // The tuning that's being worked on, with its history and any drag. The page can change its tuning
 // only by these methods, so their claims cover whatever she does.
 import extra/undo
-import ./chords { Chord }
+import ./chords { Chord, score }
 import ./intervals { Interval }
 import ./moves
 import ./notes { Note }
@@ -72,10 +72,29 @@ fn Workbench.restore(edit self, step: Tuning) {
 }
 
 pub fn Workbench.choose(edit self, wanted: Temperament) {
+  claim @tuning == retune.approach(old @tuning, wanted)
+
   @commit(retune.approach(@tuning, wanted))
 }
 
-pub fn Workbench.favor(edit self, played: [Chord]) { @commit(retune.favor(@tuning, played)) }
+pub fn Workbench.favor(edit self, played: [Chord]) {
+  claim score(@tuning, played) <= score(old @tuning, played)
+
+  @commit(retune.favor(@tuning, played))
+}
+
+// Makes every key as equal as the locks allow, unless that would be worse for her chords.
+pub fn Workbench.round(edit self, played: [Chord]) -> Bool {
+  spec wanted = retune.approach(old @tuning, :equal)
+  claim score(@tuning, played) <= score(old @tuning, played)
+  claim result == (score(wanted, played) <= score(old @tuning, played))
+  claim @tuning == if result { wanted } else { old @tuning }
+
+  rounded = retune.approach(@tuning, :equal)
+  if score(rounded, played) > score(@tuning, played) { return false }
+  @commit(rounded)
+  true
+}
 
 pub fn Workbench.toggle_lock(edit self, interval: Interval) {
   claim @tuning.offsets == old @tuning.offsets

@@ -75,3 +75,11 @@ test "the wolf is shooed either way past locked seats, until there's none left" 
   for root in [0, 8] { work.toggle_lock(fifth(root)) }
   expect not work.shoo_wolf(each(1, -1)) and work.wolf_seat() == 6
 }
+
+test "rounding goes ahead at the same score, and not if it would rise by one" {
+  played = [Chord.on(0, :open_fifth)]
+  (distance, is_rounded) = each((120, true), (119, false))
+  var work = Workbench(Tuning.equal())
+  work.nudge(1, distance)
+  expect work.round(played) == is_rounded and (work.tuning == Tuning.equal()) == is_rounded
+}

@@ -25,6 +25,17 @@ pub fn redo_last() { @work.redo() }
 
 pub fn choose(wanted: Temperament) {
   @work.choose(wanted)
+  report_shortfall(wanted)
+}
+
+// Returns false, and does nothing, if the chords' score would rise.
+pub fn round(played: [Chord]) -> Bool {
+  if not @work.round(played) { return false }
+  report_shortfall(:equal)
+  true
+}
+
+fn report_shortfall(wanted: Temperament) {
   if @temperament != wanted {
     toasts.show("{wanted.label}, as nearly as your locks allow.")
   }

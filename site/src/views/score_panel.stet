@@ -1,34 +1,12 @@
 // The chords that were just played, their score, and the two retunings that the page can make.
 import icons { Icon }
-import widgets/toasts
 import ../rules/chords
-import ../rules/retune
 import ../state/bench
 import ../state/recent
-import ./rounding_question { RoundingQuestion }
+import ../state/tuner
 import ./wording
 
-fn favor_chords() {
-  before = copy recent.score
-  bench.favor(recent.played)
-  toasts.show(
-    if recent.score < before {
-      "The error score fell from {before} to {recent.score}."
-    } else {
-      "The error score stays at {before}. The page can find nothing lower."
-    }
-  )
-}
-
 pub view ScorePanel() {
-  var is_asking = false
-
-  // Equal keys may be worse for her chords, and the page never makes that trade by itself.
-  fn round_table() {
-    @is_asking = chords.score(retune.approach(bench.tuning, :equal), recent.played) > recent.score
-    if not @is_asking { bench.choose(:equal) }
-  }
-
   <section class="panel">
     <h2>"What you’ve played"</h2>
     <div class="played" tabindex="-1">
@@ -49,13 +27,12 @@ pub view ScorePanel() {
       </p>
     </div>
     <div class="retunings">
-      <button class="primary" disabled={recent.played.is_empty()} on.click={favor_chords()}>
+      <button class="primary" disabled={recent.played.is_empty()} on.click={tuner.favor_chords()}>
         "Favor my chords"
       </button>
-      <button on.click={round_table()}>"Round the table"</button>
+      <button on.click={tuner.round_table()}>"Round the table"</button>
     </div>
   </section>
-  if @is_asking { <RoundingQuestion on.close={@is_asking = false}/> }
 }
 
 view PlayedChords() {

@@ -67,6 +67,14 @@ test "rounding the table goes ahead if the score is no worse" {
   expect plates(tab) == equal
 }
 
+test "rounding says when a lock has kept the table from being round" {
+  tab = open_tab("/")
+  tab.click("Lock the plate C–G")
+  tab.click("Round the table")
+  expect plates(tab).replace("−51", "−50") == "−165" + " −50".repeat(11)
+  expect tab.has_text(css(".toast"), "Equal temperament, as nearly as your locks allow.")
+}
+
 test "rounding the table worsens the score only if she agrees" {
   tab = open_tab("/")
   tab.click("C major")

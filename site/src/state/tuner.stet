@@ -1,0 +1,33 @@
+// The two retunings that the page makes by itself. Neither worsens the score unless she agrees.
+import widgets/toasts
+import ../rules/chords
+import ../rules/retune
+import ./bench
+import ./recent
+
+// Whether she's being asked to accept a worse score, for the sake of equal keys.
+pub var is_asking = false
+
+live rounded = retune.approach(bench.tuning, :equal)
+pub live score_if_rounded = chords.score(@rounded, recent.played)
+
+pub fn favor_chords() {
+  before = copy recent.score
+  bench.favor(recent.played)
+  toasts.show(
+    if recent.score < before {
+      "The error score fell from {before} to {recent.score}."
+    } else {
+      "The error score stays at {before}. The page can find nothing lower."
+    }
+  )
+}
+
+pub fn round_table() { @is_asking = not bench.round(recent.played) }
+
+pub fn round_anyway() {
+  bench.choose(:equal)
+  @is_asking = false
+}
+
+pub fn keep_tuning() { @is_asking = false }
