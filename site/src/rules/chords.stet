@@ -71,6 +71,15 @@ pub fn Chord.name(self) -> Text {
 // The error score that the page states. It's the root mean square of the errors of all the fifths
 // and thirds in the chords, rounded down to a whole unit.
 pub fn score(tuning: Tuning, chords: [Chord]) -> Int {
+  spec count = intervals_in(chords).size
+  spec total = squared_error(tuning, intervals_in(chords))
+  claim result >= 0
+  claim if count == 0 {
+    result == 0
+  } else {
+    result * result * count <= total < (result + 1) * (result + 1) * count
+  }
+
   heard = intervals_in(chords)
   if heard.is_empty() { return 0 }
   (squared_error(tuning, heard) / heard.size).isqrt()
