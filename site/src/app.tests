@@ -1,6 +1,5 @@
 import test_tabs { css, open_tab }
 import ./helpers { SilentStrings, meantone, plates, wolf_report }
-import ./sound/strings { Strings }
 
 with test_tabs
 
@@ -36,14 +35,6 @@ test "the page fits a phone, a tablet and a laptop" {
   tab = open_tab("/")
   tab.resize(each(340, 800, 1100), 700)
   expect not tab.overflows_horizontally(css("html"))
-}
-
-test "clicking about at random breaks nothing" with Strings = SilentStrings {} {
-  set_time_limit(120s)
-  tab = open_tab("/")
-  tab.set_frame_rate(1)
-  tab.run_random_steps(120)
-  expect tab.texts(css(".total")) == ["−720"]
 }
 
 test "on a small laptop, the table and the keyboard are in view together" {

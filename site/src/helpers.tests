@@ -52,6 +52,8 @@ pub fn keys_down(tab: BrowserTab) -> Int { tab.count(css(".key[aria-pressed=true
 
 pub fn played(tab: BrowserTab) -> Text { tab.texts(css(".played .chord")).join(" ") }
 
+pub fn score(tab: BrowserTab) -> Text { tab.texts(css(".score strong")).join("") }
+
 // How far the string bows in each frame. Its path begins "M x 0 Q 0 bow".
 pub fn watch_string(tab: BrowserTab, selector: Str, seconds: Int) -> List<F64> {
   List.filled_by(seconds * 50, _ => {

@@ -1,10 +1,8 @@
 import test_tabs { BrowserTab, css, open_tab, role, wait }
-import ../helpers { SilentStrings, equal, meantone, plates, played }
+import ../helpers { SilentStrings, equal, meantone, plates, played, score }
 import ../sound/strings { Strings }
 
 with test_tabs, Strings = SilentStrings {}
-
-fn score(tab: BrowserTab) -> Text { tab.texts(css(".score strong")).join("") }
 
 test "the score follows the chords that are remembered" {
   tab = open_tab("/")

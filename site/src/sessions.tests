@@ -1,0 +1,166 @@
+// Whole sessions at the page, with its rules read back from the screen after every step.
+import random
+import test_tabs { BrowserTab, css, open_tab, role, wait }
+import ./helpers { SilentStrings, score }
+import ./rules/intervals { Interval, fifth }
+import ./rules/notes { Note }
+import ./rules/temperaments { Temperament }
+import ./sound/strings { Strings }
+
+with test_tabs, Strings = SilentStrings {}
+
+// `locks` has the locked fifths, and any locked thirds that the ledger is showing.
+data Shown { pitches: List<Int>, locks: List<Interval> }
+
+fn Shown.width(self, interval: Interval) -> Int {
+  @pitches[interval.top()] - @pitches[interval.root]
+}
+
+fn number(text: Str) -> Int {
+  text.replace("−", "-").to_int() else panic("it isn't a whole number")
+}
+
+fn read_table(tab: BrowserTab) -> Shown {
+  var shown = Shown { pitches: [], locks: [] }
+  for note in 0..12 {
+    seat = css("[aria-label='Pitch of {notes.name(note)}']")
+    shown.pitches.push(number(tab.attribute(seat, "aria-valuenow") else ""))
+    plate = css("[aria-label='Lock the plate {fifth(note).name()}']")
+    if tab.attribute(plate, "aria-pressed") == "true" { shown.locks.push(fifth(note)) }
+  }
+
+  names = tab.texts(css(".ledger tr:has([aria-pressed=true]) td:first-child"))
+  shown.locks += intervals.all.filter(it => it.kind != :fifth and names.has(it.name()))
+
+  plates = tab.texts(css(".plate text")).map(text => number(text))
+  expect plates == List.filled_by(12, root => shown.width(fifth(root)) - 60)
+  expect tab.texts(css(".total")) == ["−720"]
+  shown
+}
+
+test "clicking about at random never moves a locked interval" {
+  set_time_limit(5m)
+  tab = open_tab("/")
+  tab.set_frame_rate(1)
+  var before = read_table(tab), moves_under_lock = 0
+  for _ in 0..120 {
+    tab.run_random_steps(1)
+    after = read_table(tab)
+    kept = before.locks.filter(lock => after.locks.has(lock))
+    expect kept.all(lock => after.width(lock) == before.width(lock))
+    if not kept.is_empty() and after.pitches != before.pitches { moves_under_lock += 1 }
+    before = after
+  }
+
+  expect moves_under_lock > 0
+}
+
+type Step =
+  | lock_fifth(Note)
+  | lock_third(Note)
+  | make_pure(Note)
+  | push_note(Note)
+  | push_wolf
+  | pick(Temperament)
+  | favor(chord: Note)
+  | round(chord: Note, agrees: Bool)
+  | undo
+  | redo
+  | reload
+
+fn third(root: Note) -> Interval { Interval { root, kind: :major_third } }
+
+fn in_ledger(label: Str) -> Text { css(".ledger [aria-label='{label}']") }
+
+fn take_step(tab: BrowserTab, step: Step) {
+  match step {
+    :lock_fifth(root) => tab.click("Lock the plate {fifth(root).name()}")
+    :lock_third(root) => tab.click(in_ledger("Lock {third(root).name()}"))
+    :make_pure(root) => {
+      button = in_ledger("Make {third(root).name()} pure")
+      if tab.is_enabled(button) { tab.click(button) }
+    }
+    :push_note(note) => tab.press_in("Pitch of {notes.name(note)}", "right")
+    :push_wolf => if tab.count(css(".face.asleep")) == 0 { tab.press_in("The wolf", "left") }
+    :pick(temperament) => tab.click(temperament.label)
+    :favor(chord) => play_and_retune(tab, chord, "Favor my chords")
+    :round(chord, agrees) => {
+      play_and_retune(tab, chord, "Round the table")
+      if tab.count(role(:dialog)) == 1 { answer(tab, agrees) }
+    }
+    :undo => tab.press("ctrl+z")
+    :redo => tab.press("ctrl+shift+z")
+    :reload => {
+      wait(400ms)
+      tab.reload()
+      tab.click("The major thirds")
+    }
+  }
+}
+
+fn play_and_retune(tab: BrowserTab, chord: Note, button: Str) {
+  tab.click("{notes.name(chord)} major")
+  before = number(score(tab))
+  tab.click(button)
+  expect number(score(tab)) <= before
+}
+
+fn answer(tab: BrowserTab, agrees: Bool) {
+  (question, before) = (tab.texts(css("dialog p"))[0], score(tab))
+  tab.click(if agrees { "Round it anyway" } else { "Keep my tuning" })
+  expect if agrees {
+    question.ends_with("would rise from {before} to {score(tab)}.")
+  } else {
+    score(tab) == before
+  }
+}
+
+// A session is too slow to generate by the hundred, so each of a few has every kind of step.
+fn shuffled_steps(seed: u64) -> List<Step> {
+  var rng = random.new(seed), steps = List<Step>()
+  for turn in 0..4 {
+    seats = List.filled_by(6, _ => Note(rng.below(12)))
+    steps += [
+      :lock_fifth(seats[0]),
+      :lock_third(seats[1]),
+      :make_pure(seats[2]),
+      :push_note(seats[3]),
+      :push_wolf,
+      :pick(Temperament.all[rng.below(Temperament.all.size)]),
+      :favor(seats[4]),
+      :round(seats[5], turn % 2 == 0),
+      :undo,
+      :redo,
+      :reload,
+    ]
+  }
+
+  rng.shuffle(edit steps)
+  steps
+}
+
+test "whatever she does, the locks hold, and a retuning raises the score only if she agrees" {
+  set_time_limit(5m)
+
+  // This is meantone, with G–D and C–E locked.
+  tab = open_tab("/?tuning=315.210.105.0.-105.-210.-315.-420.-525.630.525.420.1.12")
+  tab.set_frame_rate(1)
+  tab.click("The major thirds")
+  var before = read_table(tab)
+  expect before.locks == [fifth(1), third(0)]
+  for step in shuffled_steps(each(1, 2, 3)) {
+    take_step(tab, step)
+    after = read_table(tab)
+    expect before.locks.all(lock => after.width(lock) == before.width(lock))
+    toggled = intervals.all.filter(it => before.locks.has(it) != after.locks.has(it))
+    match step {
+      :lock_fifth(root) => expect toggled == [fifth(root)]
+      :lock_third(root) => expect toggled == [third(root)]
+      :undo | :redo => expect toggled.size <= 1
+      :reload => expect after == before
+      else => expect toggled.is_empty()
+    }
+
+    before = after
+  }
+}
