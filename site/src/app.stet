@@ -11,7 +11,7 @@ import ./state/tuner
 import ./views/beats_panel { BeatsPanel }
 import ./views/chord_pads { ChordPads }
 import ./views/explanation { Explanation }
-import ./views/interval_buttons { IntervalButtons }
+import ./views/interval_buttons
 import ./views/keyboard { Keyboard }
 import ./views/ledger { Ledger }
 import ./views/piece_panel { PiecePanel }
@@ -26,8 +26,8 @@ with Strings = Harpsichord {}
 // Nothing starts again with a new workbench, which would know nothing of her locks.
 claim never uses Workbench.new except [bench.work]
 
-// Only a plate or a padlock button locks or unlocks anything.
-claim never uses Workbench.toggle_lock except [table.Plate, IntervalButtons]
+// Apart from Undo and Redo, only a plate or a padlock button locks or unlocks anything.
+claim never uses Workbench.toggle_lock except [table.Plate, interval_buttons.LockButton]
 
 // A retuning is judged by the chords that the page shows as played.
 claim before bench.favor(played) { played == recent.played }

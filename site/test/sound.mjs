@@ -71,6 +71,19 @@ for (const [name, change, cSharp, e] of [
   });
 }
 
+test("a string is in tune from its pluck, and is damped within a fifth of a second", async () => {
+  const [plucked, released] = await record(async page => {
+    await page.keyDown("KeyY");
+    await page.listen({ delay: 0.01, seconds: 0.1 });
+    await page.keyUp("KeyY");
+    await page.listen({ delay: 0.2, seconds: 0.1 });
+  });
+
+  // So short a take can only be measured to a cent or so, and the room's echo is still there.
+  assert(Math.abs(cents(pitch(plucked, 440) / 440)) < 2);
+  assert(loudness(released) < loudness(plucked) / 10);
+});
+
 test("letting a key go damps its string, and no other", async () => {
   const [both, one, neither] = await record(async page => {
     await page.keyDown("KeyN");
@@ -120,7 +133,7 @@ for (const [name, temperament, codes, overtone] of [
     const [take] = await record(async page => {
       await page.click(temperament);
       for (const code of codes) await page.keyDown(code);
-      await page.listen(3);
+      await page.listen({ seconds: 3 });
       shown = parseFloat(await page.text(".beats .rate"));
     });
 

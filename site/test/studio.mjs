@@ -142,11 +142,11 @@ export async function openStudio(site) {
       keyUp: code => send("Input.dispatchKeyEvent", { type: "keyUp", code, key: code }),
       text: selector => inPage(selector => document.querySelector(selector).textContent, selector),
 
-      // It first waits out the echo of what came before, and the mellowing of a new note's tone,
-      // which drags its pitch by a fraction of a cent.
-      async listen(seconds = 1) {
+      // The usual delay waits out the echo of what came before, and the mellowing of a new note's
+      // tone, which drags its pitch by a fraction of a cent.
+      async listen({ delay = 2, seconds = 1 } = {}) {
         await nextFrame();
-        const from = await inPage(() => tape.runFor(2));
+        const from = await inPage(time => tape.runFor(time), delay);
         takes.push([from, await inPage(time => tape.runFor(time), seconds)]);
       },
     });

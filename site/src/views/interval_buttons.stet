@@ -3,26 +3,30 @@ import ../rules/intervals { Interval }
 import ../state/bench
 
 pub view IntervalButtons(interval: Interval) {
-  live is_locked = bench.tuning.is_locked(interval)
-
   <span class="interval-buttons">
     <button
       class="ghost icon small"
       aria-label="Make {interval.name()} pure"
       data-tip="Make it pure"
-      disabled={@is_locked or bench.tuning.error(interval) == 0}
+      disabled={bench.tuning.is_locked(interval) or bench.tuning.error(interval) == 0}
       on.click={bench.make_pure(interval)}
     >
       <Icon name={icons.sparkles}/>
     </button>
-    <button
-      class="ghost icon small"
-      aria-label="Lock {interval.name()}"
-      aria-pressed={@is_locked}
-      data-tip={if @is_locked { "Unlock it" } else { "Lock it" }}
-      on.click={bench.toggle_lock(interval)}
-    >
-      <Icon name={if @is_locked { icons.lock } else { icons.lock_open }}/>
-    </button>
+    <LockButton interval={interval}/>
   </span>
+}
+
+view LockButton(interval: Interval) {
+  live is_locked = bench.tuning.is_locked(interval)
+
+  <button
+    class="ghost icon small"
+    aria-label="Lock {interval.name()}"
+    aria-pressed={@is_locked}
+    data-tip={if @is_locked { "Unlock it" } else { "Lock it" }}
+    on.click={bench.toggle_lock(interval)}
+  >
+    <Icon name={if @is_locked { icons.lock } else { icons.lock_open }}/>
+  </button>
 }
