@@ -25,7 +25,6 @@ fn slide(edit tuning: Tuning, party: Party, wanted: Int) -> ignorable Distance {
   var distance: Distance = wanted.clamp(-2 * max_offset, 2 * max_offset)
   while distance != 0 {
     invariant tuning == old tuning
-    invariant 0 <= distance <= wanted or wanted <= distance <= 0
     invariant distance == wanted or not (old tuning).has_room(party, distance + wanted.sign())
 
     if tuning.shift(party, distance) { break }

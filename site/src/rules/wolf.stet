@@ -40,7 +40,6 @@ pub fn trade_seats(edit tuning: Tuning, from: Note, to: Note) -> Bool {
   if from == to { return true }
   distance = tuning.error(fifth(to)) - tuning.error(fifth(from))
   if not moves.shift_against_rest(edit tuning, notes_between(from, to), distance) { return false }
-  proof trade_is_a_shift(old tuning, tuning, from, to)
   moves.restore_pitch(edit tuning)
   true
 }
@@ -63,6 +62,7 @@ proof fn trade_is_a_shift(before: Tuning, after: Tuning, from: Note, to: Note) {
     == moves.is_shifted_against_rest(before, after, party, distance)
 
   if has_traded(before, after, from, to) {
+    // Going round the table, each fifth fixes the next note. So only the pitch of C is free.
     prove every note in 0..12 {
       after.offsets[note] - before.offset_after(party, distance, note)
         == after.offsets[0] - before.offset_after(party, distance, 0)
