@@ -92,5 +92,8 @@ pub fn intervals_in(chords: [Chord]) -> List<Interval> {
 pub fn squared_error(tuning: Tuning, heard: [Interval]) -> Int {
   claim result >= 0
 
+  // No sour interval goes uncounted.
+  claim every interval in heard { tuning.error(interval) * tuning.error(interval) <= result }
+
   heard.sum(interval => tuning.error(interval) * tuning.error(interval))
 }
