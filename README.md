@@ -11,10 +11,11 @@ Twelve pure fifths overshoot the octave, so every keyboard tuning has to hide th
 
 It's written in Stet, whose pages are experimental. It has been tried only in Chromium.
 
-    stet run --watch    # serves the page, and needs Node 22.15 or later
-    stet test           # some tests need Chromium
+    stet run --watch      # serves the page, and needs Node 22.15 or later
+    stet test             # some tests need Chromium
+    stet test --scripts   # also records the sound, and measures it
     stet prove
-    stet release        # writes the site to site/dist
+    stet release          # writes the site to site/dist
 
 ## An open question
 
@@ -22,25 +23,39 @@ The brief says that an automatic retuning never worsens the score, and also that
 
 ## The rules, and what's proved
 
-These are proved, for calls that return:
+These are proved, for calls that return. No proof says what's drawn or heard, or that a control makes the right move and no other.
 
 - **The twelve adjustments are whole units that always total −720.** There are 720 units in the Pythagorean comma, and an adjustment is how much wider than pure a fifth is.
 - **Octaves stay pure.** The frequency that's worked out for a key is exactly twice that of the key an octave below.
-- **Locked intervals never move.** No move of a note or the wolf, and no retuning, changes a locked interval or drops its lock.
-- **Favoring chords never raises their error score.** The score is the root mean square error of their fifths and thirds, rounded down.
-- The wolf is a fifth that no other is sourer than, and there's none just when all are under 300 units from pure. Moving it swaps two fifths' errors and leaves the other ten, or else is refused.
+- **Locked intervals never move.** The page keeps its tuning in a `Workbench`. No move, drag, canceled drag or retuning there changes a locked interval, or adds or drops a lock, and a method that's added later has to prove the same. Locking or unlocking changes that one lock, and no pitch.
+- **Favoring and rounding never raise the error score unasked.** Both go by the chords that the page remembers, and rounding holds back just when the score would rise. The score is the root mean square error of the chords' fifths and thirds, rounded down. Finding those intervals and adding up their errors are only tested.
+- Moving a note takes along just the notes that locks tie to it, and stops short only at a limit.
+- Making an interval pure moves only its two notes and those tied to them. It's refused, and nothing moves, just when no way of moving those would do.
+- The wolf is a fifth that no other is sourer than, and there's none just when all are under 300 units from pure. Moving it swaps two fifths' errors and leaves the other ten. It's refused a seat, and nothing moves, just when no tuning within the locks and limits has that swap.
+
+The compiler checks the claims in app.stet that close off other routes:
+
+- A `Workbench` is made only as the page opens.
+- Apart from Undo and Redo, only a plate or a padlock button changes a lock.
+- Only the panel of historical tunings and the button "Round it anyway" can set a temperament whatever its score.
+
+They wouldn't stop state/bench.stet from putting back an old copy of its `Workbench`, and a new kind of retuning would need its own claim about the score.
+
+**Checked on every call:** that Undo and Redo move no locked interval. They panic, and change nothing, at a step that changes both pitches and locks. That the history never holds such a step is tested, against a plain list.
 
 These are only tested:
 
-- That favoring finds the best tuning, that rounding and the historical tunings reach their goals, and that a drag goes where it's asked to.
-- The formulas for errors, frequencies, beat rates and the score, against known figures.
-- All that the page does with the rules: which chords it remembers, what it draws, how fast strings throb, which frequencies it sends to the synthesizer, undo, links, and asking before it rounds.
-
-No test listens to the sound. Three chords were rendered by hand in Chromium, and the beats that were measured in them matched the page's figures.
+- That favoring finds the best tuning, that rounding and the historical tunings reach their goals, and that a drag follows the pointer and snaps.
+- The formulas for errors, frequencies and beat rates, against known figures, and the score, against one that's worked out from the frequencies.
+- Each historical tuning, against the fifths that it's meant to narrow and its scale in cents.
+- All that the page does with the rules: which move each control makes, which chords it remembers, what it draws, how fast strings throb, links, and rounding's question and its two scores. Random sessions read the locks and the score back from the screen as they go.
+- The sound, which site/test/sound.mjs records from the built page in Chromium. In meantone, all 49 keys and their octaves are in tune to half a unit. Ringing strings follow a change of tuning, released ones are damped, and five intervals beat within 0.1 a second of what the page shows. It doesn't judge the tone, or use a real audio device.
 
 ## Other rules that you might notice
 
 - The last twelve chords count as played, including a piece's bars. A chord needs a fifth or a third, and each counts once however it's doubled or inverted. What the page sounds to accompany a drag doesn't count.
+- A piece plays on behind rounding's question, and the question's scores follow it. So it may come to say that the score would fall, and it still waits for an answer.
+- Sixth-comma meantone takes a sixth of the Pythagorean comma from each fifth but the wolf. Some books use the smaller, syntonic comma.
 - A note goes at most 1440 units (47 cents) from equal temperament, and a fifth is at most 1080 units narrow.
 - A retuning, or a move of the wolf, brings A back as near to 440 Hz as those limits allow.
 - Each note has one name, so A♭ major is shown as G♯ major.
@@ -52,9 +67,10 @@ No test listens to the sound. Three chords were rendered by hand in Chromium, an
 
 | In site/src | What it has |
 |-|-|
-| rules/ | Plain functions and all the claims. Start with tuning.stet, and then retune.stet |
-| state/ | The page's vars: the tuning, the drag, the keys that are down and the chords played |
+| app.stet | The page, and the claims about all of its handlers |
+| rules/ | Plain functions and their claims. Start with tuning.stet, and then workbench.stet |
+| state/ | The page's vars: the workbench, the keys that are down, the chords played and rounding's question |
 | sound/ | The Web Audio harpsichord, behind a port that tests listen in on |
 | views/ | The table, the keyboard and the panels, each with its styles and page tests |
 
-It uses Stet's look, icons, data table, undo, dialog, toasts, tabs, tooltips and shortcuts. It leaves out extra/sortable, since notes slide by degrees and never change order. The keys that play notes don't go through shortcuts, which doesn't report when a key is let go.
+It uses Stet's look, icons, data table, undo, dialog, toasts, tabs, tooltips and shortcuts. It leaves out extra/sortable, since notes slide by degrees and never change order. The keys that play notes don't go through shortcuts, which doesn't report when a key is let go. Rounding's question is an `AlertDialog`, since the words of `dialog.confirm` can't change while it's open.
