@@ -22,3 +22,14 @@ test "a damaged link opens in meantone, and says so" {
   tab = open_tab("/?tuning=0.0.0")
   expect plates(tab) == meantone and tab.has_text(css(".toast"), "couldn’t be read")
 }
+
+test "a run of arrow keys survives a reload that comes straight after it" {
+  tab = open_in_equal_temperament()
+  for _ in 0..10 {
+    wait(200ms)
+    tab.press_in("Pitch of G", "right")
+  }
+
+  tab.reload()
+  expect plates(tab) == "+90 −210" + " −60".repeat(10)
+}
