@@ -1,6 +1,6 @@
 // Whole sessions at the page, with its rules read back from the screen after every step.
 import random
-import test_tabs { BrowserTab, css, open_tab, role, wait }
+import test_tabs { BrowserTab, css, open_tab, role }
 import ./helpers { SilentStrings, score }
 import ./rules/intervals { Interval, fifth }
 import ./rules/notes { Note }
@@ -91,7 +91,6 @@ fn take_step(tab: BrowserTab, step: Step) {
     :undo => tab.press("ctrl+z")
     :redo => tab.press("ctrl+shift+z")
     :reload => {
-      wait(400ms)
       tab.reload()
       tab.click("The major thirds")
     }
