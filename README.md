@@ -61,7 +61,7 @@ These are only tested:
 - Each note has one name, so A♭ major is shown as G♯ major.
 - A silent string throbs as it would from the octave below middle C. Where a chord doubles a note, the string follows the pair of keys whose beating overtones are lowest.
 - Above 16 beats a second, a string is drawn as a steady buzz. If your device asks for reduced motion, strings show their sourness by width and color alone.
-- The address keeps the tuning and its locks. A reload forgets the chords and the undo history.
+- The address keeps the tuning and its locks. It follows 300 ms after the last change, and until then the tab's session storage has them. A reload forgets the chords and the undo history.
 
 ## The code
 

@@ -3,19 +3,39 @@ import browser
 import router
 import widgets/toasts
 import ../rules/link
+import ../rules/temperaments { Temperament }
+import ../rules/tuning { Tuning }
 import ./bench
 
-fn show_in_address() { router.replace("?tuning={link.write(bench.tuning)}") }
+// The tab keeps a change here until the address has it. The key names the address that the change
+// replaces, so any other link opens as it's written.
+fn pending_key() -> Text { "tuning after {router.query("tuning") else ""}" }
+
+fn latest_link() -> Text? { Storage.get(:tab, pending_key()) else router.query("tuning") }
+
+fn tuning_of(text: Text?) -> Tuning { link.parse(text else "") else Temperament.meantone.tuning() }
+
+pub fn opening_tuning() -> Tuning { tuning_of(latest_link()) }
+
+fn set_pending(text: Str?) { _ = Storage.set(:tab, pending_key(), text) }
+
+fn show_in_address() {
+  set_pending(none)
+  router.replace("?tuning={link.write(bench.tuning)}")
+}
 
 task report_damage {
-  if router.query("tuning") is some(text) and link.parse(text) is none {
+  if latest_link() is some(text) and link.parse(text) is none {
     toasts.show("That link’s tuning couldn’t be read, so here is meantone.", kind: :warning)
   }
 }
 
 task follow_tuning {
-  run while bench.drag is none and (bench.can_undo or bench.can_redo)
+  run while bench.drag is none
   restart on bench.tuning
+
+  if bench.tuning == tuning_of(router.query("tuning")) { return set_pending(none) }
+  set_pending(link.write(bench.tuning))
 
   // Browsers limit how often an address can change, and an arrow key repeats faster than that.
   await sleep(300ms)

@@ -1,16 +1,15 @@
 // The page's one workbench, and what she's told when it refuses something.
-import router
 import widgets/toasts
 import ../rules/chords { Chord }
 import ../rules/intervals { Interval }
-import ../rules/link
 import ../rules/notes { Note }
 import ../rules/temperaments { Temperament }
 import ../rules/workbench { Guest, Workbench }
+import ./address
 
 const why_refused = "A locked interval would move, or a note would go too far."
 
-var work = Workbench(link.parse(router.query("tuning") else "") else Temperament.meantone.tuning())
+var work = Workbench(address.opening_tuning())
 
 pub live tuning = @work.tuning
 pub live drag = @work.drag
