@@ -100,3 +100,14 @@ test "the wolf won't take a locked seat, and the arrow keys pass over it" {
   tab.press_in("The wolf", "right")
   expect wolf_report(tab) == "The wolf sits at B♭–F."
 }
+
+test "a wolf that's refused a seat goes home, though it passed free seats on the way" {
+  tab = open_tab("/")
+  tab.click("Lock the plate F–C")
+  pull(tab, 256.0, 320.0)
+  expect wolf_report(tab) == "The wolf sits at B♭–F."
+  point_at_ring(tab, 350.0)
+  tab.pointer_up()
+  expect tab.has_text(css(".toast"), "The wolf can’t sit there.")
+  expect plates(tab) == meantone
+}
