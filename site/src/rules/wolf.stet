@@ -45,7 +45,7 @@ pub fn trade_seats(edit tuning: Tuning, from: Note, to: Note) -> Bool {
 }
 
 // The two fifths have each other's errors, and the other ten have their own.
-spec fn has_traded(before: Tuning, after: Tuning, from: Note, to: Note) -> Bool {
+pub spec fn has_traded(before: Tuning, after: Tuning, from: Note, to: Note) -> Bool {
   after.error(fifth(from)) == before.error(fifth(to))
     and after.error(fifth(to)) == before.error(fifth(from))
     and every root in 0..12 {

@@ -149,6 +149,15 @@ pub fn Workbench.drag_note(edit self, distance: Int) {
 }
 
 pub fn Workbench.drag_wolf(edit self, to: Note) {
+  // The wolf's error goes to the seat that she points at, or nowhere. The way there doesn't matter.
+  claim if old @drag is some(Drag { guest: :wolf(from), before, .. }) {
+    if @drag?.is_blocked == true {
+      @tuning == before
+    } else {
+      wolf.has_traded(before, @tuning, from, to)
+    }
+  }
+
   some(Drag { guest: :wolf(from), before, .. }) = @drag else return
   var next = before
   has_moved = wolf.trade_seats(edit next, from, to)
