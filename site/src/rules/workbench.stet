@@ -161,7 +161,7 @@ pub fn Workbench.drag_wolf(edit self, to: Note) {
   some(Drag { guest: :wolf(from), before, .. }) = @drag else return
   var next = before
   has_moved = wolf.trade_seats(edit next, from, to)
-  if has_moved { (@tuning, @seat_given_to_wolf) = (next, to) }
+  (@tuning, @seat_given_to_wolf) = (next, if has_moved { to } else { from })
   if edit @drag is some(drag) { drag.is_blocked = not has_moved }
 }
 
