@@ -111,3 +111,23 @@ test "a wolf that's refused a seat goes home, though it passed free seats on the
   expect tab.has_text(css(".toast"), "The wolf can’t sit there.")
   expect plates(tab) == meantone
 }
+
+test "between equally sour fifths, Undo and Escape put the wolf back where it sat" {
+  tab = open_tab("/")
+  tab.set_frame_rate(5)
+  for label in ["C major", "G major", "Favor my chords"] { tab.click(label) }
+  wait(1s)
+  tab.press_in("The wolf", "right")
+  expect plates(tab).starts_with("0 0 −330 −330") and wolf_report(tab) == "The wolf sits at A–E."
+
+  tab.hover("The wolf")
+  tab.pointer_down()
+  point_at_ring(tab, 195.0)
+  expect wolf_report(tab) == "The wolf sits at F♯–C♯."
+  tab.press(each("escape", "ctrl+z"))
+  tab.pointer_up()
+  expect wolf_report(tab) == "The wolf sits at A–E."
+
+  tab.click("Undo")
+  expect plates(tab).starts_with("0 0 −330 −330") and wolf_report(tab) == "The wolf sits at D–A."
+}
