@@ -9,6 +9,8 @@ type Step =
   | nudge(NearNote, Distance)
   | drag_note(NearNote, Distance)
   | drag_wolf(NearNote)
+  | shoo_wolf(is_clockwise: Bool)
+  | make_pure(NearNote)
   | drop
   | cancel
   | undo
@@ -26,6 +28,8 @@ fn Workbench.take_step(edit self, step: Step) {
       if @drag is none { @pick_up(:wolf(@wolf_seat() else return)) }
       @drag_wolf(to)
     }
+    :shoo_wolf(is_clockwise) => _ = @shoo_wolf(if is_clockwise { 1 } else { -1 })
+    :make_pure(root) => _ = @make_pure(fifth(root))
     :drop => @drop()
     :cancel => @cancel_drag()
     :undo => @undo()
@@ -33,35 +37,53 @@ fn Workbench.take_step(edit self, step: Step) {
   }
 }
 
-// Each tuning that she has settled on, and which of them she's at.
-data Timeline { tunings: List<Tuning>, at: Int = 0 }
+// What she sees at the table: the tuning, and the wolf's seat.
+type Sight = (Tuning, Note?)
 
-fn Timeline.settle(edit self, tuning: Tuning) {
-  if tuning == @tunings[@at] { return }
+fn Workbench.sight(self) -> Sight { (@tuning, @wolf_seat()) }
+
+// Each sight that she has settled on, and which of them she's at.
+data Timeline { sights: List<Sight>, at: Int = 0 }
+
+fn Timeline.settle(edit self, sight: Sight) {
+  if sight == @sights[@at] { return }
   @at += 1
-  @tunings.truncate(@at)
-  @tunings.push(tuning)
+  @sights.truncate(@at)
+  @sights.push(sight)
 }
 
-test "undo, redo and canceling agree with a plain list of tunings" (steps: [Step; 24]) {
+// G–D, D–A and A–E are equally sour, so the tuning alone doesn't say where the wolf sits.
+fn tied_wolves() -> Tuning {
+  Tuning.from_offsets([200, 450, 150, -150, -450, -200, 0, 0, 0, 0, 0, 0])
+    else panic("it's in range")
+}
+
+test "undo, redo and canceling agree with a plain list of what she saw" (steps: [Step; 24]) {
   set_time_limit(120s)
-  var work = Workbench(Temperament.meantone.tuning())
-  var model = Timeline { tunings: [work.tuning] }
+  var work = Workbench(each(Temperament.meantone.tuning(), tied_wolves()))
+  var model = Timeline { sights: [work.sight()] }
   for step in steps {
-    before = copy work.tuning
+    (before, was_dragging) = (work.sight(), work.drag is not none)
     work.take_step(step)
     if step is :drag_note(_, _) | :drag_wolf(_) { continue }
-    if step is not :cancel { model.settle(before) }
-    match step {
-      :lock(_) | :nudge(_, _) => model.settle(work.tuning)
-      :undo => model.at = max(model.at - 1, 0)
-      :redo => model.at = min(model.at + 1, model.tunings.size - 1)
-      else => {}
+
+    // A move that's refused leaves a drag going.
+    if step is :shoo_wolf(_) | :make_pure(_) and work.drag is not none {
+      expect was_dragging and work.sight() == before
+      continue
     }
 
-    expect work.tuning == model.tunings[model.at] and work.drag is none
+    if step is not :cancel { model.settle(before) }
+    match step {
+      :drop | :cancel => {}
+      :undo => model.at = max(model.at - 1, 0)
+      :redo => model.at = min(model.at + 1, model.sights.size - 1)
+      else => model.settle(work.sight())
+    }
+
+    expect work.sight() == model.sights[model.at] and work.drag is none
     expect work.can_undo() == (model.at > 0)
-    expect work.can_redo() == (model.at < model.tunings.size - 1)
+    expect work.can_redo() == (model.at < model.sights.size - 1)
   }
 }
 
