@@ -57,6 +57,7 @@ These are only tested:
 - A piece plays on behind rounding's question, and the question's scores follow it. So it may come to say that the score would fall, and it still waits for an answer.
 - Sixth-comma meantone takes a sixth of the Pythagorean comma from each fifth but the wolf. Some books use the smaller, syntonic comma.
 - A note goes at most 1440 units (47 cents) from equal temperament, and a fifth is at most 1080 units narrow.
+- Between equally sour fifths, the wolf keeps the seat that you gave it, and moving it is a step to undo. The address doesn't keep that choice.
 - A retuning, or a move of the wolf, brings A back as near to 440 Hz as those limits allow.
 - Each note has one name, so A♭ major is shown as G♯ major.
 - A silent string throbs as it would from the octave below middle C. Where a chord doubles a note, the string follows the pair of keys whose beating overtones are lowest.

@@ -12,13 +12,16 @@ import ./wolf
 
 pub type Guest = note(Note) | wolf(seat: Note)
 
+// What Undo brings back. Where fifths are equally sour, the tuning doesn't say which has the wolf.
+pub data Setting { tuning: Tuning, wolf_seat: Note? }
+
 // Each move of a drag starts again from `before`, so that dragging back leaves no trace.
-pub data Drag { guest: Guest, before: Tuning, is_blocked: Bool = false }
+pub data Drag { guest: Guest, before: Setting, is_blocked: Bool = false }
 
 pub type Workbench {
   pub readonly tuning: Tuning,
   pub readonly drag: Drag? = none,
-  history: undo.History<Tuning> = undo.History<Tuning>.new(),
+  history: undo.History<Setting> = undo.History<Setting>.new(),
   seat_given_to_wolf: Note = 0,
 }
   // Locked intervals never move.
@@ -29,7 +32,7 @@ pub type Workbench {
   }
   // A lock comes or goes only when she asks for that.
   claim every pub method except [toggle_lock, undo, redo] { @tuning.locks == old @tuning.locks }
-  claim if @drag is some(drag) { drag.before.locks == @tuning.locks }
+  claim if @drag is some(drag) { drag.before.tuning.locks == @tuning.locks }
 
 pub fn Workbench.new(tuning: Tuning) -> Workbench { Workbench { tuning } }
 
@@ -39,36 +42,40 @@ pub fn Workbench.can_undo(self) -> Bool { @history.can_undo() }
 
 pub fn Workbench.can_redo(self) -> Bool { @history.can_redo() }
 
+fn Workbench.setting(self) -> Setting { Setting { tuning: @tuning, wolf_seat: @wolf_seat() } }
+
 // Any other change ends a drag, whose next move would otherwise wipe that change out.
-fn Workbench.commit(edit self, next: Tuning) {
+fn Workbench.commit(edit self, next: Tuning, wolf_seat: Note? = none) {
   claim @tuning == next and @drag is none
 
   @drop()
-  if next != @tuning { @history.record(replace(edit @tuning, next)) }
+  before = @setting()
+  (@tuning, @seat_given_to_wolf) = (next, wolf_seat else @seat_given_to_wolf)
+  if @setting() != before { @history.record(before) }
 }
 
 pub fn Workbench.undo(edit self) {
   @drop()
-  var earlier = copy @tuning
+  var earlier = @setting()
   if @history.undo(edit earlier) { @restore(earlier) }
 }
 
 pub fn Workbench.redo(edit self) {
   @drop()
-  var later = copy @tuning
+  var later = @setting()
   if @history.redo(edit later) { @restore(later) }
 }
 
 // A step changes either pitches or locks, and never both. No claim can see the steps inside a
 // History, so this checks each one that comes out.
-fn Workbench.restore(edit self, step: Tuning) {
+fn Workbench.restore(edit self, step: Setting) {
   proved require @drag is none
 
-  if step.locks != @tuning.locks and step.offsets != @tuning.offsets {
+  if step.tuning.locks != @tuning.locks and step.tuning.offsets != @tuning.offsets {
     panic("a step in the history changes both pitches and locks")
   }
 
-  @tuning = step
+  (@tuning, @seat_given_to_wolf) = (step.tuning, step.wolf_seat else @seat_given_to_wolf)
 }
 
 pub fn Workbench.choose(edit self, wanted: Temperament) {
@@ -127,8 +134,7 @@ pub fn Workbench.shoo_wolf(edit self, direction: Int) -> Bool {
   for step in 1..12 {
     to = (from + step * direction).floor_mod(12)
     if wolf.trade_seats(edit next, from, to) {
-      @seat_given_to_wolf = to
-      @commit(next)
+      @commit(next, wolf_seat: to)
       return true
     }
   }
@@ -138,13 +144,13 @@ pub fn Workbench.shoo_wolf(edit self, direction: Int) -> Bool {
 
 pub fn Workbench.pick_up(edit self, guest: Guest) {
   @drop()
-  @drag = Drag { guest, before: @tuning }
+  @drag = Drag { guest, before: @setting() }
 }
 
 pub fn Workbench.drag_note(edit self, distance: Int) {
   some(Drag { guest: :note(note), before, .. }) = @drag else return
-  var next = before
-  moves.nudge(edit next, note, moves.snapped(before, note, distance))
+  var next = before.tuning
+  moves.nudge(edit next, note, moves.snapped(before.tuning, note, distance))
   @tuning = next
 }
 
@@ -152,14 +158,14 @@ pub fn Workbench.drag_wolf(edit self, to: Note) {
   // The wolf's error goes to the seat that she points at, or nowhere. The way there doesn't matter.
   claim if old @drag is some(Drag { guest: :wolf(from), before, .. }) {
     if @drag?.is_blocked == true {
-      @tuning == before
+      @tuning == before.tuning
     } else {
-      wolf.has_traded(before, @tuning, from, to)
+      wolf.has_traded(before.tuning, @tuning, from, to)
     }
   }
 
   some(Drag { guest: :wolf(from), before, .. }) = @drag else return
-  var next = before
+  var next = before.tuning
   has_moved = wolf.trade_seats(edit next, from, to)
   (@tuning, @seat_given_to_wolf) = (next, if has_moved { to } else { from })
   if edit @drag is some(drag) { drag.is_blocked = not has_moved }
@@ -169,9 +175,9 @@ pub fn Workbench.drop(edit self) {
   claim @tuning == old @tuning and @drag is none
 
   ended = @drag.take() else return
-  if ended.before != @tuning { @history.record(ended.before) }
+  if ended.before != @setting() { @history.record(ended.before) }
 }
 
 pub fn Workbench.cancel_drag(edit self) {
-  if @drag.take() is some(canceled) { @tuning = canceled.before }
+  if @drag.take() is some(canceled) { @restore(canceled.before) }
 }
