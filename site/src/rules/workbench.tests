@@ -105,3 +105,11 @@ test "rounding goes ahead at the same score, and not if it would rise by one" {
   work.nudge(1, distance)
   expect work.round(played) == is_rounded and (work.tuning == Tuning.equal()) == is_rounded
 }
+
+test "Undo still reaches her tuning after an arrow key has repeated for three minutes" {
+  var work = Workbench(tied_wolves())
+  work.nudge(0, 1)
+  for _ in 0..30 * 180 { expect work.shoo_wolf(1) }
+  while work.can_undo() { work.undo() }
+  expect work.tuning == tied_wolves()
+}
