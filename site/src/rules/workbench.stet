@@ -10,6 +10,9 @@ import ./temperaments { Temperament }
 import ./tuning { Tuning }
 import ./wolf
 
+// Each repeat of an arrow key is a step, so this is enough to hold one down for nine hours.
+const max_steps = 1_000_000
+
 pub type Guest = note(Note) | wolf(seat: Note)
 
 // What Undo brings back. Where fifths are equally sour, the tuning doesn't say which has the wolf.
@@ -21,7 +24,7 @@ pub data Drag { guest: Guest, before: Setting, is_blocked: Bool = false }
 pub type Workbench {
   pub readonly tuning: Tuning,
   pub readonly drag: Drag? = none,
-  history: undo.History<Setting> = undo.History<Setting>.new(),
+  history: undo.History<Setting> = undo.History<Setting>.new(max_steps),
   seat_given_to_wolf: Note = 0,
 }
   // Locked intervals never move.
