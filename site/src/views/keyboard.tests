@@ -39,3 +39,12 @@ test "several fingers play at once, and a canceled touch lets go of them all" {
   tab.cancel_touch()
   expect ringing() == ""
 }
+
+test "Tab and the arrow keys reach a key that has no letter" {
+  tab = open_tab("/")
+  tab.press_in("Hold", "tab")
+  expect tab.is_focused("C3")
+  for _ in 0..3 { tab.press("left") }
+  tab.press("enter")
+  expect ringing() == "110.00"
+}
