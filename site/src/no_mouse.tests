@@ -1,0 +1,50 @@
+// The whole page, as it's used by someone who has only a keyboard.
+import test_tabs { BrowserTab, css, open_tab }
+import ./helpers { SilentStrings }
+import ./sound/strings { Strings }
+
+with test_tabs, Strings = SilentStrings {}
+
+const focused = css(":focus")
+const controls = ":is(button, select, input, [role=button], [role=slider]):not(:disabled)"
+
+// A chord of five notes fills the panels with buttons.
+fn open_with_a_chord() -> BrowserTab {
+  tab = open_tab("/")
+  tab.set_frame_rate(1)
+  letters = ["z", "c", "b", "m", "w"]
+  for letter in letters { tab.key_down(letter) }
+  for letter in letters { tab.key_up(letter) }
+  tab
+}
+
+// The list of beats and the ledger have buttons with the same names.
+fn name_of_focused(tab: BrowserTab) -> Text {
+  "{tab.name_of(focused)}{if tab.count(css(".beats :focus")) > 0 { " in the beats" } else { "" }}"
+}
+
+// Presses a key until it comes to nothing new.
+fn walk(tab: BrowserTab, key: Str) -> List<Text> {
+  var names = List<Text>()
+  while not names.has(name_of_focused(tab)) {
+    names.push(name_of_focused(tab))
+    tab.press(key)
+  }
+
+  names
+}
+
+test "Tab, and the arrow keys within a row, reach every control" {
+  set_time_limit(5m)
+  tab = open_with_a_chord()
+  var reached = List<Text>()
+  while not reached.has("Lock F–C") {
+    tab.press("tab")
+    if tab.count(css("{controls}:focus")) > 0 { reached.push(name_of_focused(tab)) }
+    if tab.count(css(":is(.key, [role=tab]):focus")) > 0 {
+      reached += walk(tab, "left") + walk(tab, "right")
+    }
+  }
+
+  expect Set.of(reached).size == tab.texts(css(controls)).size
+}
