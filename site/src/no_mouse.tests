@@ -48,3 +48,22 @@ test "Tab, and the arrow keys within a row, reach every control" {
 
   expect Set.of(reached).size == tab.texts(css(controls)).size
 }
+
+test "on a small laptop, Tab brings a row of beats out from behind the instrument" {
+  tab = open_with_a_chord()
+  tab.resize(1280, 650)
+  tab.press_in(css(".beats [aria-label='Lock C–E']"), "tab")
+  expect tab.name_of(focused) == "Lock G–B"
+  expect not tab.bounding_box(focused).overlaps(tab.bounding_box(css(".instrument")))
+}
+
+test "a disabled button that's behind the instrument doesn't take a click from Hold" {
+  tab = open_with_a_chord()
+  tab.resize(1280, 650)
+  (button, hold) = (tab.bounding_box("Make G–B pure"), tab.bounding_box(css(".hold label")))
+  expect button.overlaps(hold)
+  tab.point_at(css("main"), max(button.x, hold.x) + 9.0, max(button.y, hold.y) + 5.0)
+  tab.pointer_down()
+  tab.pointer_up()
+  expect tab.is_checked("Hold")
+}
