@@ -67,3 +67,20 @@ test "a disabled button that's behind the instrument doesn't take a click from H
   tab.pointer_up()
   expect tab.is_checked("Hold")
 }
+
+test "whatever Tab comes to can be seen, however short the window is" {
+  set_time_limit(5m)
+  tab = open_with_a_chord()
+  (width, height) = each((1100, 480), (1366, 620))
+  tab.resize(width, height)
+  tab.press("tab")
+  while tab.count(css(".room :focus")) > 0 {
+    box = tab.bounding_box(focused)
+    expect 0.0 < box.y + box.height / 2.0 < F64(height)
+    expect tab.count(css(".instrument :focus")) > 0
+      or not box.overlaps(tab.bounding_box(css(".instrument")))
+    tab.press("tab")
+  }
+
+  expect tab.is_focused("The fifths")
+}
