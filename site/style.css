@@ -86,10 +86,13 @@ h1 { font: italic 2rem/1.1 var(--font-heading); color: var(--gold) }
   }
 
   .intro { grid-area: intro }
-  .instrument { grid-area: instrument; position: sticky; bottom: 0 }
+  .instrument { grid-area: instrument; position: sticky; bottom: 0; z-index: 1 }
   .tuner { grid-area: tuner }
   .history { grid-area: history }
   .stage { grid-area: stage; width: min(100%, clamp(24rem, 100dvh - 15.5rem, 52rem)) }
+
+  /* The instrument covers the bottom of the window, so the focus has to scroll clear of it. */
+  html:not(:has(.instrument :focus)) { scroll-padding-bottom: 14rem }
 }
 
 @media (min-width: 66rem) and (max-height: 46rem) {
