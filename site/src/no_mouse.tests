@@ -84,3 +84,12 @@ test "whatever Tab comes to can be seen, however short the window is" {
 
   expect tab.is_focused("The fifths")
 }
+
+test "a plate stays locked if Space is held a little too long" {
+  tab = open_tab("/")
+  tab.focus("Lock the plate C–G")
+  tab.key_down("space")
+  tab.key_repeat("space")
+  tab.key_up("space")
+  expect tab.attribute("Lock the plate C–G", "aria-pressed") == "true"
+}
