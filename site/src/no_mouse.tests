@@ -1,6 +1,6 @@
 // The whole page, as it's used by someone who has only a keyboard.
 import test_tabs { BrowserTab, css, open_tab }
-import ./helpers { SilentStrings }
+import ./helpers { SilentStrings, played }
 import ./sound/strings { Strings }
 
 with test_tabs, Strings = SilentStrings {}
@@ -92,4 +92,22 @@ test "a plate stays locked if Space is held a little too long" {
   tab.key_repeat("space")
   tab.key_up("space")
   expect tab.attribute("Lock the plate C–G", "aria-pressed") == "true"
+}
+
+// The chords that are remembered, and how many padlocks, questions and Stop buttons show.
+fn after_holding(target: Str, key: Str, repeats: Size) -> (Text, Int) {
+  tab = open_tab("/")
+  for chord in ["C major", "G major", "D major"] { tab.click(chord) }
+  tab.focus(target)
+  tab.key_down(key)
+  for _ in 0..repeats { tab.key_repeat(key) }
+  tab.key_up(key)
+  (played(tab), tab.count(css(".padlock, dialog, [aria-label=Stop]")))
+}
+
+test "a key that's held on a button presses it just once" {
+  set_time_limit(5m)
+  target = each("Lock F–C", "Lock the plate F–C", "Forget C", "A minor", "Play", "Round the table")
+  key = each("enter", "space")
+  expect after_holding(target, key, 1) == after_holding(target, key, 0)
 }
