@@ -120,8 +120,8 @@ view Plate(root: Note) {
     transform="translate({glide.seating.plate(root).svg()})"
     style.--sourness={wording.sourness(@error)}
     on.click={bench.toggle_lock(fifth(root))}
-    on.keydown.enter={bench.toggle_lock(fifth(root))}
-    on.keydown.space.prevent={bench.toggle_lock(fifth(root))}
+    on.keydown.enter={if not event.repeat { bench.toggle_lock(fifth(root)) }}
+    on.keydown.space.prevent={if not event.repeat { bench.toggle_lock(fifth(root)) }}
   >
     <circle r="27"/>
     <text>{wording.signed(@error)}</text>
