@@ -48,3 +48,11 @@ test "Tab and the arrow keys reach a key that has no letter" {
   tab.press("enter")
   expect ringing() == "110.00"
 }
+
+// An open list takes the keyboard, so the page never hears these keys come up.
+test "opening the list of pieces leaves no key stuck down" {
+  tab = open_tab("/")
+  for letter in ["z", "b"] { tab.key_down(letter) }
+  tab.click("Piece")
+  expect keys_down(tab) == 0
+}
