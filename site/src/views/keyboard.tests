@@ -1,5 +1,5 @@
-import test_tabs { open_tab }
-import ../helpers { SilentStrings, keys_down, ringing }
+import test_tabs { css, open_tab }
+import ../helpers { SilentStrings, keys_down, played, ringing }
 import ../sound/strings { Strings }
 
 with test_tabs, Strings = SilentStrings {}
@@ -55,4 +55,20 @@ test "opening the list of pieces leaves no key stuck down" {
   for letter in ["z", "b"] { tab.key_down(letter) }
   tab.click("Piece")
   expect keys_down(tab) == 0
+}
+
+test "however a key's release goes unheard, her next chord has just the keys that she plays" {
+  tab = open_tab("/")
+  tab.key_down("s")
+  list = each("Piece", "Key")
+  match each("click", "space", "enter", "down", "alt+down", "meta+k", "escape") {
+    "click" => tab.click(list)
+    "escape" => tab.press("escape")
+    key => tab.press_in(list, key)
+  }
+
+  // This closes the list.
+  tab.click(css("h1"))
+  for letter in ["z", "c", "b"] { tab.key_down(letter) }
+  expect played(tab) == "C" and keys_down(tab) == 3
 }
