@@ -59,6 +59,7 @@ These are only tested:
 - A note goes at most 1440 units (47 cents) from equal temperament, and a fifth is at most 1080 units narrow.
 - Between equally sour fifths, the wolf keeps the seat that you gave it, and moving it is a step to undo. The address doesn't keep that choice.
 - A retuning, or a move of the wolf, brings A back as near to 440 Hz as those limits allow.
+- Escape lets go of every key. Opening the list of pieces or keys lets go of those under your fingers, since the page can't hear them come up while it's open.
 - Each note has one name, so A♭ major is shown as G♯ major.
 - A silent string throbs as it would from the octave below middle C. Where a chord doubles a note, the string follows the pair of keys whose beating overtones are lowest.
 - Above 16 beats a second, a string is drawn as a steady buzz. If your device asks for reduced motion, strings show their sourness by width and color alone.

@@ -52,7 +52,7 @@ fn key_down(event: KeyEvent) {
   match @listener.press(event, commands) {
     some(:undo) => bench.undo_last()
     some(:redo) => bench.redo_last()
-    some(:stop) => if bench.drag is none { player.silence() } else { bench.cancel_drag() }
+    some(:stop) => if bench.drag is none { player.stop_everything() } else { bench.cancel_drag() }
     none => keyboard.key_down(event)
   }
 }

@@ -94,6 +94,11 @@ pub fn silence() {
   recent.finish_chord()
 }
 
+pub fn stop_everything() {
+  lift_all()
+  silence()
+}
+
 pub fn begin_piece() {
   silence()
   @reason = :piece

@@ -2,6 +2,7 @@
 import icons { Icon }
 import ../rules/notes { Note }
 import ../rules/pieces { Piece }
+import ../rules/typing
 import ../state/player
 
 var piece = Piece.prelude
@@ -24,14 +25,29 @@ task perform {
   }
 }
 
+// A key that's let go while a list is open is never reported, so whatever may open one lifts them.
+fn lift_unless_note(event: KeyEvent) {
+  if typing.key_for(event.code) is none { player.lift_all() }
+}
+
 pub view PiecePanel() {
   <section class="panel">
     <h2>"Let it play while you tune"</h2>
     <div class="controls">
-      <select aria-label="Piece" value={edit @piece}>
+      <select
+        aria-label="Piece"
+        value={edit @piece}
+        on.pointerdown={player.lift_all()}
+        on.keydown={lift_unless_note(event)}
+      >
         for choice in Piece.all { <option value={choice.name}>{choice.label}</option> }
       </select>
-      <select aria-label="Key" value={edit @tonic}>
+      <select
+        aria-label="Key"
+        value={edit @tonic}
+        on.pointerdown={player.lift_all()}
+        on.keydown={lift_unless_note(event)}
+      >
         for note in 0..12 { <option value="{note}">"in {notes.name(note)}"</option> }
       </select>
       <button
