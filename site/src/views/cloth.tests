@@ -50,3 +50,14 @@ test "nothing throbs for someone who has asked for less motion" {
   tab.visit("/")
   expect watch(tab, "G♯–E♭", 1).all(bow => bow == 28.0)
 }
+
+test "the strings follow her wish for less motion, if it changes while the page is open" {
+  set_time_limit(120s)
+  tab = open_tab("/")
+  for is_reduced in [true, false] {
+    tab.set_reduced_motion(is_reduced)
+    wait(100ms)
+    bows = watch(tab, "G♯–E♭", 1)
+    expect if is_reduced { bows.all(bow => bow == 28.0) } else { count_throbs(bows) == 13 }
+  }
+}
