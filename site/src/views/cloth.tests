@@ -58,6 +58,8 @@ test "the strings follow her wish for less motion, if it changes while the page 
     tab.set_reduced_motion(is_reduced)
     wait(100ms)
     bows = watch(tab, "G♯–E♭", 1)
-    expect if is_reduced { bows.all(bow => bow == 28.0) } else { count_throbs(bows) == 13 }
+
+    // At 12.8 a second, the thirteenth throb comes just after this watch ends.
+    expect if is_reduced { bows.all(bow => bow == 28.0) } else { count_throbs(bows) == 12 }
   }
 }

@@ -5,10 +5,13 @@ import ./wording
 // Faster beats are heard as a rough buzz, and a screen would show them at a false rate.
 pub const fastest_throb = 16.0
 
+// A string is at its widest halfway through a beat.
+const widest = 0.5
+
 // It lies along the x axis, with its middle at 0, 0.
 pub view Throb(length: F64, error: Int, beat_rate: F64) {
   // The beats are counted up frame by frame, so the string doesn't jump when their rate changes.
-  var beats = 0.5
+  var beats = widest
 
   live is_blurred = beat_rate > fastest_throb
   live swell = if @is_blurred { 1.0 } else { (1.0 - (tau * @beats).cos()) / 2.0 }
@@ -23,11 +26,11 @@ pub view Throb(length: F64, error: Int, beat_rate: F64) {
   task count_beats {
     run while error != 0 and not @is_blurred
 
-    if Window.matches_media("(prefers-reduced-motion: reduce)") { return }
     var last_frame = await Window.next_frame()
     loop {
       now = await Window.next_frame()
-      @beats += beat_rate * (now - last_frame) / 1000.0
+      is_still = Window.matches_media("(prefers-reduced-motion: reduce)")
+      @beats = if is_still { widest } else { @beats + beat_rate * (now - last_frame) / 1000.0 }
       last_frame = now
     }
   }
