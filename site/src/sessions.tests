@@ -1,7 +1,7 @@
 // Whole sessions at the page, with its rules read back from the screen after every step.
 import random
 import test_tabs { BrowserTab, css, open_tab, role }
-import ./helpers { SilentStrings, score }
+import ./helpers { SilentStrings, point_at_ring, score }
 import ./rules/intervals { Interval, fifth }
 import ./rules/notes { Note }
 import ./rules/temperaments { Temperament }
@@ -61,6 +61,7 @@ type Step =
   | make_pure(Note)
   | push_note(Note)
   | push_wolf
+  | drag(Note, is_canceled: Bool)
   | pick(Temperament)
   | favor(chord: Note)
   | round(chord: Note, agrees: Bool)
@@ -82,6 +83,13 @@ fn take_step(tab: BrowserTab, step: Step) {
     }
     :push_note(note) => tab.press_in("Pitch of {notes.name(note)}", "right")
     :push_wolf => if tab.count(css(".face.asleep")) == 0 { tab.press_in("The wolf", "left") }
+    :drag(note, is_canceled) => {
+      tab.hover("Pitch of {notes.name(note)}")
+      tab.pointer_down()
+      point_at_ring(tab, 30.0 * F64(note) + 13.0)
+      if is_canceled { tab.press("escape") }
+      tab.pointer_up()
+    }
     :pick(temperament) => tab.click(temperament.label)
     :favor(chord) => play_and_retune(tab, chord, "Favor my chords")
     :round(chord, agrees) => {
@@ -118,13 +126,15 @@ fn answer(tab: BrowserTab, agrees: Bool) {
 fn shuffled_steps(seed: u64) -> List<Step> {
   var rng = random.new(seed), steps = List<Step>()
   for turn in 0..4 {
-    seats = List.filled_by(6, _ => Note(rng.below(12)))
+    seats = List.filled_by(7, _ => Note(rng.below(12)))
     steps += [
       :lock_fifth(seats[0]),
       :lock_third(seats[1]),
       :make_pure(seats[2]),
       :push_note(seats[3]),
       :push_wolf,
+      :drag(seats[6], false),
+      :drag(seats[6], true),
       :pick(Temperament.all[rng.below(Temperament.all.size)]),
       :favor(seats[4]),
       :round(seats[5], turn % 2 == 0),
@@ -156,7 +166,7 @@ test "whatever she does, the locks hold, and a retuning raises the score only if
       :lock_fifth(root) => expect toggled == [fifth(root)]
       :lock_third(root) => expect toggled == [third(root)]
       :undo | :redo => expect toggled.size <= 1
-      :reload => expect after == before
+      :reload | :drag(_, true) => expect after == before
       else => expect toggled.is_empty()
     }
 
