@@ -47,7 +47,8 @@ pub fn follow(event: PointerEvent) {
   drag = bench.drag else return
   match drag.guest {
     :note(_) => bench.drag_note((@grip.turned * geometry.units_per_degree).round().to_int_clamped())
-    :wolf(_) => bench.drag_wolf(Seating.for_offsets(drag.before.tuning.offsets).fifth_at(at.angle()))
+    :wolf(_) =>
+      bench.drag_wolf(Seating.for_offsets(drag.before.tuning.offsets).fifth_at(at.angle()))
   }
 
   preview(drag.guest)
