@@ -1,6 +1,6 @@
 // The page's one workbench, and what she's told when it refuses something.
 import widgets/toasts
-import ../rules/chords { Chord }
+import ../rules/chords { Chord, score }
 import ../rules/intervals { Interval }
 import ../rules/notes { Note }
 import ../rules/temperaments { Temperament }
@@ -29,6 +29,8 @@ pub fn choose(wanted: Temperament) {
 
 // Returns false, and does nothing, if the chords' score would rise.
 pub fn round(played: [Chord]) -> Bool {
+  claim before Workbench.round(_, judged) { judged == played }
+
   if not @work.round(played) { return false }
   report_shortfall(:equal)
   true
@@ -40,7 +42,11 @@ fn report_shortfall(wanted: Temperament) {
   }
 }
 
-pub fn favor(played: [Chord]) { @work.favor(played) }
+pub fn favor(played: [Chord]) {
+  claim score(@work.tuning, played) <= score(old @work.tuning, played)
+
+  @work.favor(played)
+}
 
 pub fn toggle_lock(interval: Interval) { @work.toggle_lock(interval) }
 
