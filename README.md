@@ -2,7 +2,7 @@
 
 Twelve pure fifths overshoot the octave, so every keyboard tuning has to hide the excess somewhere. This page seats the twelve notes round a table, and lets you push that excess about while you play a harpsichord. It synthesizes all of its sound.
 
-- **Play** with the chord buttons, the keyboard or your computer's keys, or let it play a piece. Hold keeps keys down while you tune.
+- **Play** with the chord buttons, the keyboard or your computer's keys, or let it play a piece. Tab and the arrow keys reach the keys that have no letter. Hold keeps keys down while you tune.
 - **Drag a note** to tune it, or **drag the wolf** to another seat. The arrow keys work too.
 - **Watch the strings.** A pure interval sits still, and any other throbs once for each beat that you hear.
 - **Lock** a fifth by clicking its plate, or any fifth or third by its padlock button.
@@ -17,9 +17,12 @@ It's written in Stet, whose pages are experimental. It has been tried only in Ch
     stet prove
     stet release          # writes the site to site/dist
 
-## An open question
+## Open questions
 
-The brief says that an automatic retuning never worsens the score, and also that the page can make every key equal. Equal keys are often worse for the chords that were played. So when rounding the table would raise the score, the page gives both figures and goes ahead only if you agree. Picking a historical tuning counts as tuning by hand, and doesn't ask. Should rounding refuse instead?
+1. **Should rounding refuse to raise the score?** This needs an answer before a release. The brief says that an automatic retuning never worsens the score, and also that the page can make every key equal. But equal keys are often worse: for C major in meantone, the score goes from 134 to 369. So the page gives both figures, and goes ahead only if you agree. Picking a historical tuning, even equal temperament, counts as tuning by hand, and doesn't ask.
+2. **Should the fastest beats move?** The brief says that sour intervals throb at the rate heard. Above 16 beats a second, a string is drawn as a steady buzz, so the sourest interval of G♯ major in meantone, at 24.7, doesn't move. Most screens could follow up to 30, but unevenly, and with a harsh flicker.
+3. **Should a reload keep the chords and the undo history?** It keeps only the tuning and its locks. The tab's storage could keep the rest.
+4. **Are two overlapping chords one, or two?** A chord grows until a key is let go. So if you hold C major, add A and then lift G, the page remembers one Am7, and not C and Am. It could instead count any chord that's held for a moment.
 
 ## The rules, and what's proved
 
@@ -31,7 +34,7 @@ These are proved, for calls that return. No proof says what's drawn or heard, or
 - **Favoring and rounding never raise the error score unasked.** Both go by the chords that the page remembers, and rounding holds back just when the score would rise. The score is the root mean square error of the chords' fifths and thirds, rounded down. Finding those intervals and adding up their errors are only tested.
 - Moving a note takes along just the notes that locks tie to it, and stops short only at a limit.
 - Making an interval pure moves only its two notes and those tied to them. It's refused, and nothing moves, just when no way of moving those would do.
-- The wolf is a fifth that no other is sourer than, and there's none just when all are under 300 units from pure. Moving it swaps two fifths' errors and leaves the other ten. It's refused a seat, and nothing moves, just when no tuning within the locks and limits has that swap.
+- The wolf is a fifth that no other is sourer than, and there's none just when all are under 300 units from pure. Moving it swaps two fifths' errors and leaves the other ten. It's refused a seat, and nothing moves, just when no tuning within the locks and limits has that swap. A drag makes just that one swap, or none, whichever seats it crosses.
 
 The compiler checks the claims in app.stet that close off other routes:
 
@@ -39,7 +42,7 @@ The compiler checks the claims in app.stet that close off other routes:
 - Apart from Undo and Redo, only a plate or a padlock button changes a lock.
 - Only the panel of historical tunings and the button "Round it anyway" can set a temperament whatever its score.
 
-They wouldn't stop state/bench.stet from putting back an old copy of its `Workbench`, and a new kind of retuning would need its own claim about the score.
+They wouldn't stop state/bench.stet from putting back an old copy of its `Workbench`, since a var can't hold a `unique` value. Random sessions test for that. A new kind of retuning, or a further move after one, would need its own claim about the score.
 
 **Checked on every call:** that Undo and Redo move no locked interval. They panic, and change nothing, at a step that changes both pitches and locks. That the history never holds such a step is tested, against a plain list.
 
@@ -49,6 +52,8 @@ These are only tested:
 - The formulas for errors, frequencies and beat rates, against known figures, and the score, against one that's worked out from the frequencies.
 - Each historical tuning, against the fifths that it's meant to narrow and its scale in cents.
 - All that the page does with the rules: which move each control makes, which chords it remembers, what it draws, how fast strings throb, links, and rounding's question and its two scores. Random sessions read the locks and the score back from the screen as they go.
+- That a reload at any moment keeps the tuning and its locks, and that Undo and Escape put the wolf back.
+- That the keyboard alone reaches every control, and that the instrument never hides the focus.
 - The sound, which site/test/sound.mjs records from the built page in Chromium. In meantone, all 49 keys and their octaves are in tune to half a unit. Ringing strings follow a change of tuning, released ones are damped, and five intervals beat within 0.1 a second of what the page shows. It doesn't judge the tone, or use a real audio device.
 
 ## Other rules that you might notice
@@ -62,8 +67,9 @@ These are only tested:
 - Escape lets go of every key. Opening the list of pieces or keys lets go of those under your fingers, since the page can't hear them come up while it's open.
 - Each note has one name, so A♭ major is shown as G♯ major.
 - A silent string throbs as it would from the octave below middle C. Where a chord doubles a note, the string follows the pair of keys whose beating overtones are lowest.
-- Above 16 beats a second, a string is drawn as a steady buzz. If your device asks for reduced motion, strings show their sourness by width and color alone.
-- The address keeps the tuning and its locks. It follows 300 ms after the last change, and until then the tab's session storage has them. A reload forgets the chords and the undo history.
+- If your device asks for reduced motion, strings show their sourness by width and color alone.
+- The address keeps the tuning and its locks. It follows 300 ms after the last change, and until then the tab's session storage has them.
+- Undo goes back a million steps, and each repeat of an arrow key is one.
 
 ## The code
 
@@ -75,4 +81,4 @@ These are only tested:
 | sound/ | The Web Audio harpsichord, behind a port that tests listen in on |
 | views/ | The table, the keyboard and the panels, each with its styles and page tests |
 
-It uses Stet's look, icons, data table, undo, dialog, toasts, tabs, tooltips and shortcuts. It leaves out extra/sortable, since notes slide by degrees and never change order. The keys that play notes don't go through shortcuts, which doesn't report when a key is let go. Rounding's question is an `AlertDialog`, since the words of `dialog.confirm` can't change while it's open.
+It uses Stet's look, icons, data table, undo, dialog, toasts, tabs, tooltips, shortcuts and list keys. It leaves out extra/sortable, since notes slide by degrees and never change order. The keys that play notes don't go through shortcuts, which doesn't report when a key is let go. Rounding's question is an `AlertDialog`, since the words of `dialog.confirm` can't change while it's open.
