@@ -17,13 +17,6 @@ It's written in Stet, whose pages are experimental. It has been tried only in Ch
     stet prove
     stet release          # writes the site to site/dist
 
-## Open questions
-
-1. **Should rounding refuse to raise the score?** This needs an answer before a release. The brief says that an automatic retuning never worsens the score, and also that the page can make every key equal. But equal keys are often worse: for C major in meantone, the score goes from 134 to 369. So the page gives both figures, and goes ahead only if you agree. Picking a historical tuning, even equal temperament, counts as tuning by hand, and doesn't ask.
-2. **Should the fastest beats move?** The brief says that sour intervals throb at the rate heard. Above 16 beats a second, a string is drawn as a steady buzz, so the sourest interval of G♯ major in meantone, at 24.7, doesn't move. Most screens could follow up to 30, but unevenly, and with a harsh flicker.
-3. **Should a reload keep the chords and the undo history?** It keeps only the tuning and its locks. The tab's storage could keep the rest.
-4. **Are two overlapping chords one, or two?** A chord grows until a key is let go. So if you hold C major, add A and then lift G, the page remembers one Am7, and not C and Am. It could instead count any chord that's held for a moment.
-
 ## The rules, and what's proved
 
 These are proved, for calls that return. No proof says what's drawn or heard, or that a control makes the right move and no other.
@@ -59,6 +52,7 @@ These are only tested:
 ## Other rules that you might notice
 
 - The last twelve chords count as played, including a piece's bars. A chord needs a fifth or a third, and each counts once however it's doubled or inverted. What the page sounds to accompany a drag doesn't count.
+- Rounding that would raise the score gives both figures, and asks first. "Round it anyway", like picking a historical tuning, is your own choice and not an automatic retuning.
 - A piece plays on behind rounding's question, and the question's scores follow it. So it may come to say that the score would fall, and it still waits for an answer.
 - Sixth-comma meantone takes a sixth of the Pythagorean comma from each fifth but the wolf. Some books use the smaller, syntonic comma.
 - A note goes at most 1440 units (47 cents) from equal temperament, and a fifth is at most 1080 units narrow.
@@ -68,6 +62,7 @@ These are only tested:
 - Each note has one name, so A♭ major is shown as G♯ major.
 - A silent string throbs as it would from the octave below middle C. Where a chord doubles a note, the string follows the pair of keys whose beating overtones are lowest.
 - If your device asks for reduced motion, strings show their sourness by width and color alone.
+- A reload keeps the tuning and its locks, but not the chords or the undo history.
 - The address keeps the tuning and its locks. It follows 300 ms after the last change, and until then the tab's session storage has them.
 - Undo goes back a million steps, and each repeat of an arrow key is one.
 
