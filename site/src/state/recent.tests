@@ -1,0 +1,61 @@
+import test_tabs { BrowserTab, css, role, wait }
+import ../helpers { SilentStrings, meantone, plates, played, score }
+import ../performances { open_to_play, strokes_of, type_all, type_part }
+import ../rules/notes
+import ../sound/strings { Strings }
+
+with test_tabs, Strings = SilentStrings {}
+
+const c_to_am = "C3 E3 0–1500, G3 0–600, A3 500–1500"
+const e_to_am = "E3 0–1000, G♯3 B3 0–540, A3 C4 500–1000"
+
+fn after_playing(performance: Str) -> BrowserTab {
+  tab = open_to_play()
+  type_all(tab, strokes_of(performance))
+  tab
+}
+
+fn beats(tab: BrowserTab) -> Text { tab.texts(css(".beats b")).join(" ") }
+
+test "a cadence that's played legato is listed chord by chord, and favoring makes it pure" {
+  tab = after_playing(
+    "C3 0–1040, E3 G3 0–540, F3 A3 500–1040, D3 B3 1000–1540, G3 1000–2000, C3 E3 1500–2000"
+  )
+
+  expect played(tab) == "C F G C" and score(tab) == "134"
+  tab.click("Favor my chords")
+  expect score(tab) == "0"
+}
+
+test "a short overlap parts two chords, a long one joins them, and taps and rolls stay whole" {
+  (performance, list, error_score) = each(
+    (e_to_am, "E Am", "134"),
+    (c_to_am, "C Am", "134"),
+    ("C3 E3 0–1500, G3 0–900, A3 500–1500", "Am7", "147"),
+    ("C3 E3 G3 0–60, C3 1000–1700, E3 1300–1700, G3 1600–1700", "C C", "134"),
+  )
+
+  tab = after_playing(performance)
+  expect played(tab) == list and score(tab) == error_score
+}
+
+test "a legato tune leaves no trace on a full list, or in the beats panel" {
+  tab = open_to_play()
+  for root in 0..12 { tab.click("{notes.name(root)} major") }
+  wait(4s)
+  expect score(tab) == "627"
+  type_all(tab, strokes_of("C3 0–540, E3 500–1040, G3 1000–1500"))
+  expect played(tab) == "C G D A E B F♯ C♯ G♯ E♭ B♭ F" and score(tab) == "627"
+  expect beats(tab) == "F3–C4 F3–A3 A3–C4"
+}
+
+test "fingers on the screen are heard as typed keys are" {
+  tab = open_to_play()
+  for at, key in ["C3", "E3", "G3"] { tab.finger_down(key, 15.0, 66.0, finger: at + 1) }
+  wait(500ms)
+  tab.finger_down("A3", 15.0, 66.0, finger: 4)
+  wait(100ms)
+  tab.finger_up(finger: 3)
+  wait(200ms)
+  expect played(tab) == "C Am"
+}
