@@ -1,5 +1,7 @@
 // Performances on the keyboard, for the tests of how they're heard.
+import random
 import test_tabs { BrowserTab, open_tab, wait }
+import ./rules/chords { Chord }
 import ./rules/notes { KeyNumber, highest_key, lowest_key }
 import ./rules/typing
 
@@ -33,6 +35,55 @@ pub fn motions_of(strokes: [Stroke]) -> List<Motion> {
   downs = strokes.map(it => Motion { at: it.down, is_down: true, key: it.key })
   ups = strokes.map(it => Motion { at: it.up, is_down: false, key: it.key })
   (downs + ups).sorted_by(it => (it.at, it.is_down))
+}
+
+// Eight white keys, each struck a few times. The times often tie, or just miss 150 ms apart.
+pub fn random_strokes(seed: u64) -> List<Stroke> {
+  var rng = random.new(seed), strokes = List<Stroke>()
+  keys: List<KeyNumber> = [48, 50, 52, 53, 55, 57, 59, 60]
+  for key in keys {
+    var beat = 0
+    for _ in 0..5 {
+      down = beat + rng.below(16)
+      up = down + 1 + rng.below(10)
+      strokes.push(Stroke { key, down: 50 * down + rng.below(2), up: 50 * up + rng.below(2) })
+      beat = up + 1
+    }
+  }
+
+  strokes
+}
+
+// The rule for legato, worked out with the whole performance in hand.
+pub fn detached(strokes: [Stroke]) -> List<Stroke> {
+  strokes.map(older => {
+    successors = strokes.filter(newer => {
+      overlap = older.up - newer.down
+      0 < overlap < 150 and newer.down - older.down >= 150 and newer.up - older.up >= 150
+    })
+
+    Stroke { ..older, up: successors.map(newer => newer.down).min() else older.up }
+  })
+}
+
+// The chords of a detached performance, each of which grows until a key is let go.
+pub fn chords_of(strokes: [Stroke]) -> List<Chord> {
+  var found = List<Chord>(), keys = List<KeyNumber>(), is_growing = false
+  for motion in motions_of(strokes) {
+    if not motion.is_down {
+      keys.retain(key => key != motion.key)
+      is_growing = false
+      continue
+    }
+
+    keys.push(motion.key)
+    if (Chord { keys }).intervals().is_empty() { continue }
+    if is_growing { _ = found.pop() }
+    found.push(Chord { keys })
+    is_growing = true
+  }
+
+  found
 }
 
 pub fn open_to_play() -> BrowserTab {

@@ -1,7 +1,8 @@
-import test_tabs { BrowserTab, css, role, wait }
-import ../helpers { SilentStrings, meantone, plates, played, score }
-import ../performances { open_to_play, strokes_of, type_all, type_part }
+import test_tabs { BrowserTab, css, wait }
+import ../helpers { SilentStrings, played, score }
+import ../performances { chords_of, detached, open_to_play, random_strokes, strokes_of, type_all }
 import ../rules/notes
+import ../rules/temperaments { Temperament }
 import ../sound/strings { Strings }
 
 with test_tabs, Strings = SilentStrings {}
@@ -58,4 +59,16 @@ test "fingers on the screen are heard as typed keys are" {
   tab.finger_up(finger: 3)
   wait(200ms)
   expect played(tab) == "C Am"
+}
+
+test "whatever she plays is listed and scored as if she had played it detached" {
+  set_time_limit(120s)
+  strokes = random_strokes(each(1, 2, 3, 4))
+  meant = chords_of(detached(strokes))
+  kept = meant[max(meant.size - 12, 0)..]
+
+  tab = open_to_play()
+  type_all(tab, strokes)
+  expect played(tab) == kept.map(chord => chord.name()).join(" ")
+  expect score(tab) == "{chords.score(Temperament.meantone.tuning(), kept)}"
 }
