@@ -25,6 +25,7 @@ These are proved, for calls that return. No proof says what's drawn or heard, or
 - **Octaves stay pure.** The frequency that's worked out for a key is exactly twice that of the key an octave below.
 - **Locked intervals never move.** The page keeps its tuning in a `Workbench`. No move, drag, canceled drag or retuning there changes a locked interval, or adds or drops a lock, and a method that's added later has to prove the same. Locking or unlocking changes that one lock, and no pitch.
 - **Favoring and rounding never raise the error score unasked.** Both go by the chords that the page remembers, and rounding holds back just when the score would rise. The score is the root mean square error of the chords' fifths and thirds, rounded down. Finding those intervals and adding up their errors are only tested.
+- While a key may yet prove to be legato, what you do waits in a queue. That loses and repeats nothing, lets only a key's release go out of turn, and gives up whatever has waited 300 ms as soon as it's asked. Which releases it moves, and that the page asks in time, are only tested.
 - Moving a note takes along just the notes that locks tie to it, and stops short only at a limit.
 - Making an interval pure moves only its two notes and those tied to them. It's refused, and nothing moves, just when no way of moving those would do.
 - The wolf is a fifth that no other is sourer than, and there's none just when all are under 300 units from pure. Moving it swaps two fifths' errors and leaves the other ten. It's refused a seat, and nothing moves, just when no tuning within the locks and limits has that swap. A drag makes just that one swap, or none, whichever seats it crosses.
@@ -33,6 +34,7 @@ The compiler checks the claims in app.stet that close off other routes:
 
 - A `Workbench` is made only as the page opens.
 - Apart from Undo and Redo, only a plate or a padlock button changes a lock.
+- Nothing adds a chord, favors or rounds except by way of that queue.
 - Only the panel of historical tunings and the button "Round it anyway" can set a temperament whatever its score.
 
 They wouldn't stop state/bench.stet from putting back an old copy of its `Workbench`, since a var can't hold a `unique` value. Random sessions test for that. A new kind of retuning, or a further move after one, would need its own claim about the score.
@@ -45,6 +47,7 @@ These are only tested:
 - The formulas for errors, frequencies and beat rates, against known figures, and the score, against one that's worked out from the frequencies.
 - Each historical tuning, against the fifths that it's meant to narrow and its scale in cents.
 - All that the page does with the rules: which move each control makes, which chords it remembers, what it draws, how fast strings throb, links, and rounding's question and its two scores. Random sessions read the locks and the score back from the screen as they go.
+- That legato playing is listed, scored and favored as detached playing is, against a plain model, on random performances and with buttons pressed while the list settles.
 - That a reload at any moment keeps the tuning and its locks, and that Undo and Escape put the wolf back.
 - That the keyboard alone reaches every control, and that the instrument never hides the focus.
 - The sound, which site/test/sound.mjs records from the built page in Chromium. In meantone, all 49 keys and their octaves are in tune to half a unit. Ringing strings follow a change of tuning, released ones are damped, and five intervals beat within 0.1 a second of what the page shows. It doesn't judge the tone, or use a real audio device.
@@ -52,6 +55,8 @@ These are only tested:
 ## Other rules that you might notice
 
 - The last twelve chords count as played, including a piece's bars. A chord needs a fifth or a third, and each counts once however it's doubled or inverted. What the page sounds to accompany a drag doesn't count.
+- A chord grows until a key is let go. When two keys overlap by less than 150 ms, and each is also down for at least 150 ms without the other, the older counts as let go just before the newer went down. So legato chords are heard apart, and a tapped or rolled chord is still one. An overlap of 150 ms or more joins two chords, and so does a shorter one if either key is alone for less than 150 ms. The rule is for typed keys and pointers, and doesn't touch the sound, Hold, the chord buttons or the pieces.
+- The list and the beats panel may take up to 300 ms from the newer key to settle, and never show a legato overlap. A chord, Favor my chords, Round the table or Forget all that comes meanwhile waits its turn. Rounding asks if it would raise either the score that you see or the settled one.
 - Rounding that would raise the score gives both figures, and asks first. "Round it anyway", like picking a historical tuning, is your own choice and not an automatic retuning.
 - A piece plays on behind rounding's question, and the question's scores follow it. So it may come to say that the score would fall, and it still waits for an answer.
 - Sixth-comma meantone takes a sixth of the Pythagorean comma from each fifth but the wolf. Some books use the smaller, syntonic comma.
@@ -72,7 +77,7 @@ These are only tested:
 |-|-|
 | app.stet | The page, and the claims about all of its handlers |
 | rules/ | Plain functions and their claims. Start with tuning.stet, and then workbench.stet |
-| state/ | The page's vars: the workbench, the keys that are down, the chords played and rounding's question |
+| state/ | The page's vars: the workbench, the keys that are down, the queue for legato, the chords played and rounding's question |
 | sound/ | The Web Audio harpsichord, behind a port that tests listen in on |
 | views/ | The table, the keyboard and the panels, each with its styles and page tests |
 

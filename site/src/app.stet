@@ -5,6 +5,7 @@ import ./rules/workbench { Workbench }
 import ./sound/harpsichord { Harpsichord }
 import ./sound/strings { Strings }
 import ./state/bench
+import ./state/hearing
 import ./state/player
 import ./state/recent
 import ./state/tuner
@@ -35,6 +36,11 @@ claim before bench.round(played) { played == recent.played }
 claim never uses Workbench.favor except [bench.favor]
 claim never uses Workbench.round except [bench.round]
 
+// Nothing adds to those chords, or retunes for them, ahead of a key that may have been legato.
+claim never uses recent.grow except [hearing.catch_up]
+claim never uses bench.favor except [hearing.catch_up]
+claim never uses bench.round except [hearing.catch_up]
+
 // `choose` pays no heed to the score, so she has to pick a temperament, or press "Round it anyway".
 claim never uses Workbench.choose except [TemperamentPanel, rounding_question.RoundAnyway]
 
@@ -48,8 +54,11 @@ const commands: List<Command<Shortcut>> = [
 
 var listener = shortcuts.Listener()
 
+// This stands apart so that the claims about retuning needn't be proved through the shortcuts.
+fn shortcut_for(event: KeyEvent) -> Shortcut? { @listener.press(event, commands) }
+
 fn key_down(event: KeyEvent) {
-  match @listener.press(event, commands) {
+  match shortcut_for(event) {
     some(:undo) => bench.undo_last()
     some(:redo) => bench.redo_last()
     some(:stop) => if bench.drag is none { player.stop_everything() } else { bench.cancel_drag() }

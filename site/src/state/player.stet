@@ -2,14 +2,13 @@
 // has a hand free to drag.
 import ../rules/acoustics
 import ../rules/chords { Chord }
+import ../rules/legato { Finger }
 import ../rules/notes { KeyNumber, Note }
 import ../sound/strings { Pitch, Strings }
 import ./bench
-import ./recent
+import ./hearing
 
 const ringing_time = 3s
-
-pub type Finger = pointer(id: Int) | typing(code: Text) | tapping(KeyNumber)
 
 // A preview lets her hear what she's dragging. She didn't choose it, so Hold doesn't keep it.
 type Reason = chosen | preview | piece
@@ -18,7 +17,6 @@ var fingers = Map<Finger, KeyNumber>()
 var held: List<KeyNumber> = []
 var reason = Reason.chosen
 pub var is_hold_on = false
-pub var last_heard = Chord { keys: [] }
 
 // This lets `follow_tuning` damp even a key that went down and up before it could run.
 var pluck_count = 0
@@ -34,7 +32,7 @@ fn pitch_of(key: KeyNumber) -> Pitch {
 fn pluck(key: KeyNumber) {
   Strings.pluck(pitch_of(key))
   @pluck_count += 1
-  if not @is_performing and not @sounding.intervals().is_empty() { @last_heard = @sounding }
+  if not @is_performing { hearing.in_turn(:pluck(@held)) }
 }
 
 task follow_tuning {
@@ -54,12 +52,12 @@ task lift_on_blur {
 pub fn press(finger: Finger, key: KeyNumber) {
   if @is_hold_on { return toggle_held(key) }
   @fingers[finger] = key
+  hearing.press(finger, key)
   pluck(key)
-  recent.grow(Chord { keys: @fingers.values() })
 }
 
 pub fn lift(finger: Finger) {
-  if @fingers.swap_remove(finger) is not none { recent.finish_chord() }
+  if @fingers.swap_remove(finger) is not none { hearing.lift(finger) }
 }
 
 pub fn lift_all() {
@@ -70,10 +68,10 @@ fn toggle_held(key: KeyNumber) {
   if @reason != :chosen { silence() }
   if @held.has(key) {
     @held.retain(other => other != key)
-    recent.finish_chord()
+    hearing.in_turn(:finish_chord)
   } else {
     ring(@held + [key], :chosen)
-    recent.grow(Chord { keys: @held })
+    hearing.in_turn(:grow(Chord { keys: @held }))
   }
 }
 
@@ -85,13 +83,13 @@ pub fn set_hold(is_on: Bool) {
 
 pub fn strike(chord: Chord) {
   ring(chord.keys, :chosen)
-  recent.add(chord)
+  hearing.in_turn(:add(chord))
 }
 
 pub fn silence() {
   ring.stop()
   (@held, @reason) = ([], :chosen)
-  recent.finish_chord()
+  hearing.in_turn(:finish_chord)
 }
 
 pub fn stop_everything() {
@@ -106,8 +104,7 @@ pub fn begin_piece() {
 
 pub fn begin_bar(chord: Chord) {
   @held = []
-  @last_heard = chord
-  recent.add(chord)
+  hearing.in_turn(:begin_bar(chord))
 }
 
 pub fn play_in_bar(key: KeyNumber) {

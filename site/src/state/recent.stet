@@ -26,8 +26,8 @@ pub fn add(chord: Chord) {
 }
 
 pub fn forget(position: Size) {
-  finish_chord()
   _ = @played.remove(position)
+  if position == @played.size { finish_chord() }
 }
 
 pub fn forget_all() {

@@ -1,6 +1,8 @@
-import test_tabs { BrowserTab, css, wait }
-import ../helpers { SilentStrings, played, score }
-import ../performances { chords_of, detached, open_to_play, random_strokes, strokes_of, type_all }
+import test_tabs { BrowserTab, css, role, wait }
+import ../helpers { SilentStrings, meantone, plates, played, score }
+import ../performances {
+  Stroke, chords_of, detached, open_to_play, random_strokes, strokes_of, type_all, type_part,
+}
 import ../rules/notes
 import ../rules/temperaments { Temperament }
 import ../sound/strings { Strings }
@@ -71,4 +73,46 @@ test "whatever she plays is listed and scored as if she had played it detached" 
   type_all(tab, strokes)
   expect played(tab) == kept.map(chord => chord.name()).join(" ")
   expect score(tab) == "{chords.score(Temperament.meantone.tuning(), kept)}"
+}
+
+test "the list never shows the overlap, and has settled 300 ms after the newer key" {
+  tab = open_to_play()
+  strokes = strokes_of("C3 E3 0–1500, G3 0–649, A3 500–1500")
+  type_part(tab, strokes, 0, 500)
+  always(() => played(tab) == "C" or played(tab) == "C Am", () => type_part(tab, strokes, 500, 800))
+  expect played(tab) == "C Am" and beats(tab) == "E3–A3 C3–E3 C3–A3"
+}
+
+// What the page has come to, after a button is pressed in the middle of a performance.
+fn after_pressing(button: Str, at: Int, strokes: [Stroke]) -> List<Text> {
+  tab = open_to_play()
+  type_part(tab, strokes, 0, at)
+  tab.click(button)
+  type_part(tab, strokes, at, 1600)
+  outcome = [played(tab), score(tab), plates(tab), beats(tab), tab.texts(css("dialog p")).join("")]
+  tab.close()
+  outcome.list()
+}
+
+test "a button that's pressed while the list settles does what it would after detached playing" {
+  set_time_limit(5m)
+  button = each("Favor my chords", "Round the table", "Forget all", "Forget E", "D major")
+  at = each(520, 600)
+  strokes = strokes_of("E3 0–1000, G♯3 B3 0–540, A3 500–1000, C4 530–1000")
+  expect after_pressing(button, at, strokes) == after_pressing(button, at, detached(strokes))
+}
+
+test "rounding asks if either the score that she sees or the one that's coming would rise" {
+  // The first goes from C, at 134, to G♯. The second has no chord until C arrives.
+  (performance, question) = each(
+    ("C3 0–900, E3 G3 0–540, G♯3 E♭3 500–900", "fall from 691 to 369"),
+    ("D3 0–540, C3 E3 G3 500–900", "rise from 134 to 369"),
+  )
+
+  tab = open_to_play()
+  strokes = strokes_of(performance)
+  type_part(tab, strokes, 0, 520)
+  tab.click("Round the table")
+  type_part(tab, strokes, 520, 1000)
+  expect tab.has_text(role(:dialog), question) and plates(tab) == meantone
 }

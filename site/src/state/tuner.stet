@@ -25,6 +25,8 @@ pub fn favor_chords() {
 
 pub fn round_table() { @is_asking = not bench.round(recent.played) }
 
+pub fn ask() { @is_asking = true }
+
 pub fn round_anyway() {
   bench.choose(:equal)
   @is_asking = false

@@ -1,13 +1,13 @@
 // The intervals of the last chord that sounded, and how fast each one beats.
 import ../rules/acoustics { Pair }
 import ../state/bench
-import ../state/player
+import ../state/hearing
 import ./interval_buttons { IntervalButtons }
 import ./throb { Throb }
 import ./wording
 
 pub view BeatsPanel() {
-  live pairs = acoustics.pairs_among(player.last_heard.keys)
+  live pairs = acoustics.pairs_among(hearing.last_heard.keys)
 
   <section class="panel">
     <h2>"Listen for the beats"</h2>

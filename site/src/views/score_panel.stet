@@ -2,8 +2,8 @@
 import icons { Icon }
 import ../rules/chords
 import ../state/bench
+import ../state/hearing
 import ../state/recent
-import ../state/tuner
 import ./wording
 
 pub view ScorePanel() {
@@ -27,10 +27,14 @@ pub view ScorePanel() {
       </p>
     </div>
     <div class="retunings">
-      <button class="primary" disabled={recent.played.is_empty()} on.click={tuner.favor_chords()}>
+      <button
+        class="primary"
+        disabled={recent.played.is_empty()}
+        on.click={hearing.in_turn(:favor)}
+      >
         "Favor my chords"
       </button>
-      <button on.click={tuner.round_table()}>"Round the table"</button>
+      <button on.click={hearing.round_table()}>"Round the table"</button>
     </div>
   </section>
 }
@@ -41,11 +45,11 @@ view PlayedChords() {
       class="plain chord tinted"
       style.--sourness={wording.sourness(chords.score(bench.tuning, [chord]))}
       aria-label="Forget {chord.name()}"
-      on.click={recent.forget(position)}
+      on.click={hearing.forget(position)}
     >
       {chord.name()}
       <Icon name={icons.x} class="cross"/>
     </button>
   }
-  <button class="link hint" on.click={recent.forget_all()}>"Forget all"</button>
+  <button class="link hint" on.click={hearing.in_turn(:forget_all)}>"Forget all"</button>
 }

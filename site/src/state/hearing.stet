@@ -1,0 +1,82 @@
+// What the page makes of her playing. It takes a moment to tell whether a key was played legato, so
+// whatever adds to the list of chords, or is judged by it, takes its turn here.
+import ../rules/chords { Chord }
+import ../rules/legato { Event, Finger, Queue }
+import ../rules/notes { KeyNumber }
+import ./recent
+import ./tuner
+
+pub type Step =
+  | pluck(held: List<KeyNumber>)
+  | begin_bar(Chord)
+  | add(Chord)
+  | grow(Chord)
+  | finish_chord
+  | forget_all
+  | favor
+  | round
+
+var queue = Queue<Step>()
+
+pub var last_heard = Chord { keys: [] }
+
+pub fn press(finger: Finger, key: KeyNumber) { enqueue(:press(finger, key)) }
+
+pub fn lift(finger: Finger) { enqueue(:lift(finger)) }
+
+pub fn in_turn(take step: Step) { enqueue(:other(step)) }
+
+// This can't wait, since a chord that arrives may move the others along.
+pub fn forget(position: Size) {
+  recent.forget(position)
+  in_turn(:finish_chord)
+}
+
+// She's asked if the score that she sees would rise, even if a chord that's waiting will change it.
+pub fn round_table() {
+  if tuner.score_if_rounded > recent.score { tuner.ask() } else { in_turn(:round) }
+}
+
+fn enqueue(take event: Event<Step>) {
+  @queue.add(event, Clock.monotonic())
+  catch_up()
+  settle()
+}
+
+action settle() {
+  restart if running
+
+  while @queue.ready_at() is some(time) {
+    await sleep(time - Clock.monotonic())
+    catch_up()
+  }
+}
+
+fn catch_up() {
+  while @queue.next(Clock.monotonic()) is some(event) {
+    match event {
+      :press(_, _) => recent.grow(Chord { keys: @queue.keys_down() })
+      :lift(_) => recent.finish_chord()
+      :other(step) => take_step(step)
+    }
+  }
+}
+
+fn take_step(step: Step) {
+  match step {
+    :pluck(held) => {
+      chord = Chord { keys: held + @queue.keys_down() }
+      if not chord.intervals().is_empty() { @last_heard = chord }
+    }
+    :begin_bar(chord) => {
+      @last_heard = chord
+      recent.add(chord)
+    }
+    :add(chord) => recent.add(chord)
+    :grow(chord) => recent.grow(chord)
+    :finish_chord => recent.finish_chord()
+    :forget_all => recent.forget_all()
+    :favor => tuner.favor_chords()
+    :round => tuner.round_table()
+  }
+}
