@@ -54,12 +54,16 @@ pub fn played(tab: BrowserTab) -> Text { tab.texts(css(".played .chord")).join("
 
 pub fn score(tab: BrowserTab) -> Text { tab.texts(css(".score strong")).join("") }
 
-// How far the string bows in each frame. Its path begins "M x 0 Q 0 bow".
+// How far the string bows. Its path begins "M x 0 Q 0 bow".
+pub fn bow_of(tab: BrowserTab, selector: Str) -> F64 {
+  path = tab.attribute(css(selector), "d") else panic("there's no path")
+  path.split(' ').list()[5].to_float() else panic("the path has another form")
+}
+
 pub fn watch_string(tab: BrowserTab, selector: Str, seconds: Int) -> List<F64> {
   List.filled_by(seconds * 50, _ => {
     wait(20ms)
-    path = tab.attribute(css(selector), "d") else panic("there's no path")
-    path.split(' ').list()[5].to_float() else panic("the path has another form")
+    bow_of(tab, selector)
   })
 }
 
