@@ -1,5 +1,8 @@
 import test_tabs { BrowserTab, css, open_blank_tab, open_tab, wait }
 import ../helpers { SilentStrings, bow_of }
+import ../rules/chords { Chord, Quality }
+import ../rules/notes
+import ../rules/temperaments { Temperament }
 import ../sound/strings { Strings }
 
 with test_tabs, Strings = SilentStrings {}
@@ -64,4 +67,43 @@ test "the sourest thirds are still for someone who has asked for less motion" {
   (chord, name) = each(("G♯ major", "G♯–C"), ("B major", "E♭–F♯"))
   for label in ["Hold", chord] { tab.click(label) }
   expect film(tab, [on_table(name), in_panel(name)], 8).all(bows => is_still(bows))
+}
+
+test "in every chord, only a pure interval's string sits still" {
+  set_time_limit(5m)
+  tab = open_tab("/")
+  quality = each(Quality.major, Quality.minor)
+  for root in 0..12 {
+    tab.click("{notes.name(root)} {quality.label}")
+    heard = Chord.on(root, quality).intervals()
+    films = film(tab, heard.flat_map(it => [on_table(it.name()), in_panel(it.name())]), 8)
+    for at, bows in films {
+      expect is_still(bows) == (Temperament.meantone.tuning().error(heard[at / 2]) == 0)
+    }
+  }
+}
+
+test "at any height, a string keeps to the figure beside it up to 25, and only shivers above 16" {
+  set_time_limit(5m)
+
+  // These beat 10.2, 15.3, 16.4, 24.7, 25.7, 50.0 and 100.0 times a second.
+  (low, high, name) = each(
+    ("C♯5", "E5", "C♯–E"),
+    ("G♯5", "B5", "G♯–B"),
+    ("A5", "C6", "A–C"),
+    ("G♯3", "C4", "G♯–C"),
+    ("G♯4", "E♭5", "G♯–E♭"),
+    ("E♭4", "F♯4", "E♭–F♯"),
+    ("E♭5", "F♯5", "E♭–F♯"),
+  )
+
+  tab = open_tab("/")
+  for label in ["Hold", low, high] { tab.click(label) }
+  rate = tab.texts(css(".beats .rate"))[0].replace("/s", "").to_float() else panic("no figure")
+  expect (tab.count(css(".beats .blurred, .sounding .blurred")) == 2) == (rate > 16.0)
+  for bows in film(tab, [on_table(name), in_panel(name)], 50) {
+    expect throbs_a_second(bows).is_near(min(rate, 25.0), 0.15)
+    (least, most) = extremes(bows)
+    expect if rate > 16.0 { 0.6 < least / most < 0.85 } else { least / most < 0.1 }
+  }
 }
