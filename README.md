@@ -4,7 +4,7 @@ Twelve pure fifths overshoot the octave, so every keyboard tuning has to hide th
 
 - **Play** with the chord buttons, the keyboard or your computer's keys, or let it play a piece. Tab and the arrow keys reach the keys that have no letter. Hold keeps keys down while you tune.
 - **Drag a note** to tune it, or **drag the wolf** to another seat. The arrow keys work too.
-- **Watch the strings.** A pure interval sits still, and any other throbs once for each beat that you hear.
+- **Watch the strings.** A pure interval sits still, and any other throbs once for each beat that you hear, up to 25 times a second.
 - **Lock** a fifth by clicking its plate, or any fifth or third by its padlock button.
 - **Favor my chords** retunes for what you've just played. **Round the table** makes every key equal, as far as the locks allow.
 - Start from any of seven historical tunings, undo any change of tuning, or send a friend the address.
@@ -65,6 +65,7 @@ These are only tested:
 - A retuning, or a move of the wolf, brings A back as near to 440 Hz as those limits allow.
 - Escape lets go of every key. Opening the list of pieces or keys lets go of those under your fingers, since the page can't hear them come up while it's open.
 - Each note has one name, so A♭ major is shown as G♯ major.
+- A string throbs at most 25 times a second, though the figure beside it is the true rate. Above 16, it's drawn as a buzz, and its swing is shallow. A screen needs more than 50 frames a second to show the fastest at their own rate.
 - A silent string throbs as it would from the octave below middle C. Where a chord doubles a note, the string follows the pair of keys whose beating overtones are lowest.
 - If your device asks for reduced motion, strings show their sourness by width and color alone.
 - A reload keeps the tuning and its locks, but not the chords or the undo history.

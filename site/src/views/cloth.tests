@@ -36,7 +36,7 @@ test "a string joins its own two pegs" {
     == "translate(84.0 -84.0) rotate(-135.0)"
 }
 
-test "the wolf howls only when its fifth sounds, and beats too fast to draw are a blur" {
+test "the wolf howls only when its fifth sounds, and the fastest beats are a blur" {
   tab = open_tab("/")
   tab.click("G♯ major")
   expect tab.count(css(".howling")) == 1 and tab.count(css("[data-interval='G♯–C'] .blurred")) == 1
