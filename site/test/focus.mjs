@@ -1,0 +1,81 @@
+#!/usr/bin/env node
+// Looks for the wolf's focus ring in pictures of the page. The page tests can't see what covers what.
+// To run it alone: stet build && SITE=site/tmp/site site/test/focus.mjs
+import assert from "node:assert/strict";
+import { after, test } from "node:test";
+import { openChromium } from "./chromium.mjs";
+
+const { send, inPage, nextFrame, load, close } = await openChromium(process.env.SITE);
+after(close);
+
+const pixelRatio = 2;
+
+// With less motion, the wolf is in its new seat at once.
+await send("Emulation.setEmulatedMedia", {
+  features: [{ name: "prefers-reduced-motion", value: "reduce" }],
+});
+
+async function press(key) {
+  for (const type of ["keyDown", "keyUp"]) {
+    await send("Input.dispatchKeyEvent", { type, key, code: key });
+  }
+}
+
+async function tabToWolf({ width, height, query }) {
+  await send("Emulation.setDeviceMetricsOverride", {
+    width, height, deviceScaleFactor: pixelRatio, mobile: false,
+  });
+
+  await load(query);
+  await press("Tab");
+  assert.equal(await inPage(() => document.activeElement.ariaLabel), "The wolf");
+}
+
+// This runs in the page. It finds how many of 360 degrees are white on the whitest circle round the
+// wolf, out of those that clear its head.
+async function whiteDegrees(png, pixelRatio) {
+  const bytes = Uint8Array.from(atob(png), letter => letter.charCodeAt(0));
+  const picture = await createImageBitmap(new Blob([bytes]));
+  const canvas = new OffscreenCanvas(picture.width, picture.height).getContext("2d");
+  canvas.drawImage(picture, 0, 0);
+  const { data, width, height } = canvas.getImageData(0, 0, picture.width, picture.height);
+
+  const wolf = document.activeElement;
+  const center = new DOMPoint().matrixTransform(wolf.getScreenCTM());
+  let reach = 0;
+  for (const part of wolf.querySelectorAll(".head path")) {
+    for (let along = 0; along < part.getTotalLength(); along += 2) {
+      const { x, y } = part.getPointAtLength(along).matrixTransform(part.getScreenCTM());
+      reach = Math.max(reach, Math.hypot(x - center.x, y - center.y));
+    }
+  }
+
+  function isWhite(radius, degree) {
+    const angle = degree * Math.PI / 180;
+    const x = Math.floor((center.x + radius * Math.cos(angle)) * pixelRatio);
+    const y = Math.floor((center.y + radius * Math.sin(angle)) * pixelRatio);
+    const at = 4 * (y * width + x);
+    return x >= 0 && x < width && y >= 0 && y < height && Math.min(...data.slice(at, at + 3)) > 230;
+  }
+
+  const degrees = Array.from({ length: 360 }, (_, degree) => degree);
+  const radii = Array.from({ length: 80 }, (_, step) => reach + step / 4);
+  return Math.max(...radii.map(radius => degrees.filter(it => isWhite(radius, it)).length));
+}
+
+async function assertRingShows() {
+  await nextFrame();
+  const seat = await inPage(async () => {
+    await Promise.allSettled(document.getAnimations().map(animation => animation.finished));
+    return document.activeElement.ariaValueText;
+  });
+
+  const { data } = await send("Page.captureScreenshot", { optimizeForSpeed: true });
+  const white = await inPage(whiteDegrees, data, pixelRatio);
+  assert.equal(white, 360, `at ${seat}, only ${white} degrees of the ring show`);
+}
+
+test("an unbroken ring shows round the wolf when it has the focus", async () => {
+  await tabToWolf({ width: 1280, height: 800 });
+  await assertRingShows();
+});
