@@ -75,7 +75,35 @@ async function assertRingShows() {
   assert.equal(white, 360, `at ${seat}, only ${white} degrees of the ring show`);
 }
 
-test("an unbroken ring shows round the wolf when it has the focus", async () => {
-  await tabToWolf({ width: 1280, height: 800 });
-  await assertRingShows();
-});
+// A link to a tuning in which the eleven fifths after the wolf's each differ by `step` from equal.
+function link({ seat, firstOffset, step, isLocked = false }) {
+  const offsets = Array.from({ length: 12 }, (_, note) => firstOffset + step * ((note + 11 - seat) % 12));
+  return `?tuning=${offsets.join(".")}${isLocked ? `.${seat}` : ""}`;
+}
+
+for (const [width, height] of [[1280, 800], [390, 844]]) {
+  for (const [name, query] of [
+    ["meantone's wolf", ""],
+    ["the Pythagorean wolf", link({ seat: 8, firstOffset: -360, step: 60 })],
+    ["a wolf that's squeezed between its notes", link({ seat: 8, firstOffset: -506, step: 92 })],
+  ]) {
+    test(`at ${width}×${height}, an unbroken ring shows round ${name} in every seat`, async () => {
+      await tabToWolf({ width, height, query });
+      await assertRingShows();
+      for (let presses = 0; presses < 12; presses++) {
+        await press("ArrowRight");
+        await assertRingShows();
+      }
+    });
+  }
+}
+
+for (const [width, height] of [[1280, 800], [1280, 650], [390, 844]]) {
+  test(`at ${width}×${height}, it shows at each edge of the picture, beside a padlock`, async () => {
+    for (const seat of [2, 5, 8, 11]) {
+      const query = link({ seat, firstOffset: 1230, step: -60, isLocked: true });
+      await tabToWolf({ width, height, query });
+      await assertRingShows();
+    }
+  });
+}
