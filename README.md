@@ -13,7 +13,7 @@ It's written in Stet, whose pages are experimental. It has been tried only in Ch
 
     stet run --watch      # serves the page, and needs Node 22.15 or later
     stet test             # some tests need Chromium
-    stet test --scripts   # also records the sound, and measures it
+    stet test --scripts   # also measures the sound, and looks for the wolf's focus ring
     stet prove
     stet release          # writes the site to site/dist
 
@@ -50,6 +50,7 @@ These are only tested:
 - That legato playing is listed, scored and favored as detached playing is, against a plain model, on random performances and with buttons pressed while the list settles.
 - That a reload at any moment keeps the tuning and its locks, and that Undo and Escape put the wolf back.
 - That the keyboard alone reaches every control, and that the instrument never hides the focus.
+- That the wolf's whole focus ring shows, which site/test/focus.mjs reads from pictures of the built page.
 - The sound, which site/test/sound.mjs records from the built page in Chromium. In meantone, all 49 keys and their octaves are in tune to half a unit. Ringing strings follow a change of tuning, released ones are damped, and five intervals beat within 0.1 a second of what the page shows. It doesn't judge the tone, or use a real audio device.
 
 ## Other rules that you might notice

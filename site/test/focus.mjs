@@ -8,8 +8,6 @@ import { openChromium } from "./chromium.mjs";
 const { send, inPage, nextFrame, load, close } = await openChromium(process.env.SITE);
 after(close);
 
-const pixelRatio = 2;
-
 // With less motion, the wolf is in its new seat at once.
 await send("Emulation.setEmulatedMedia", {
   features: [{ name: "prefers-reduced-motion", value: "reduce" }],
@@ -23,7 +21,7 @@ async function press(key) {
 
 async function tabToWolf({ width, height, query }) {
   await send("Emulation.setDeviceMetricsOverride", {
-    width, height, deviceScaleFactor: pixelRatio, mobile: false,
+    width, height, deviceScaleFactor: 2, mobile: width < 500,
   });
 
   await load(query);
@@ -32,8 +30,8 @@ async function tabToWolf({ width, height, query }) {
 }
 
 // This runs in the page. It finds how many of 360 degrees are white on the whitest circle round the
-// wolf, out of those that clear its head.
-async function whiteDegrees(png, pixelRatio) {
+// wolf, out of those that clear its head. The picture is of the part of the page in `clip`.
+async function whiteDegrees(png, clip) {
   const bytes = Uint8Array.from(atob(png), letter => letter.charCodeAt(0));
   const picture = await createImageBitmap(new Blob([bytes]));
   const canvas = new OffscreenCanvas(picture.width, picture.height).getContext("2d");
@@ -50,10 +48,11 @@ async function whiteDegrees(png, pixelRatio) {
     }
   }
 
+  const [left, top] = [clip.x - scrollX, clip.y - scrollY];
   function isWhite(radius, degree) {
     const angle = degree * Math.PI / 180;
-    const x = Math.floor((center.x + radius * Math.cos(angle)) * pixelRatio);
-    const y = Math.floor((center.y + radius * Math.sin(angle)) * pixelRatio);
+    const x = Math.floor((center.x - left + radius * Math.cos(angle)) * devicePixelRatio);
+    const y = Math.floor((center.y - top + radius * Math.sin(angle)) * devicePixelRatio);
     const at = 4 * (y * width + x);
     return x >= 0 && x < width && y >= 0 && y < height && Math.min(...data.slice(at, at + 3)) > 230;
   }
@@ -63,15 +62,25 @@ async function whiteDegrees(png, pixelRatio) {
   return Math.max(...radii.map(radius => degrees.filter(it => isWhite(radius, it)).length));
 }
 
+// This runs in the page too. It gives as much of a square round the wolf as is in the window.
+function aroundWolf() {
+  const center = new DOMPoint().matrixTransform(document.activeElement.getScreenCTM());
+  const { clientWidth, clientHeight } = document.documentElement;
+  const [left, top] = [center.x, center.y].map(at => Math.max(Math.round(at) - 60, 0));
+  const [width, height] = [Math.min(120, clientWidth - left), Math.min(120, clientHeight - top)];
+  return { x: left + scrollX, y: top + scrollY, width, height, scale: 1 };
+}
+
 async function assertRingShows() {
   await nextFrame();
-  const seat = await inPage(async () => {
-    await Promise.allSettled(document.getAnimations().map(animation => animation.finished));
+  const seat = await inPage(() => {
+    for (const transition of document.getAnimations()) transition.finish();
     return document.activeElement.ariaValueText;
   });
 
-  const { data } = await send("Page.captureScreenshot", { optimizeForSpeed: true });
-  const white = await inPage(whiteDegrees, data, pixelRatio);
+  const clip = await inPage(aroundWolf);
+  const { data } = await send("Page.captureScreenshot", { clip });
+  const white = await inPage(whiteDegrees, data, clip);
   assert.equal(white, 360, `at ${seat}, only ${white} degrees of the ring show`);
 }
 

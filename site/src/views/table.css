@@ -29,7 +29,14 @@ text { text-anchor: middle; dominant-baseline: central }
 .movable:active { cursor: grabbing }
 .movable:hover .seat circle, .seat.held circle { stroke: white; stroke-width: 6 }
 .reach { fill: transparent }
-.movable:focus-visible .reach { stroke: white; stroke-width: 3 }
+.movable:focus-visible:has(.seat) .reach { stroke: white; stroke-width: 3 }
+
+.wolf-ring { display: none; fill: none; stroke: white; stroke-width: 5; pointer-events: none }
+.wolf-ring .casing { stroke: var(--ink); stroke-width: 8 }
+.movable:focus-visible:has(.portrait) ~ .wolf-ring { display: inline }
+
+/* The wolf draws back, so that its ears are inside the ring even when it howls. */
+.movable:focus-visible .portrait { transform: translate(1px, 5px) scale(0.82) }
 
 @media (max-width: 38rem) {
   .plate circle { r: 31px }

@@ -31,6 +31,7 @@ pub view Table() {
     for root in 0..12 {
       <Plate root={root}/>
     }
+    if bench.wolf_seat is some(seat) { <WolfRing seat={seat}/> }
   </svg>
 }
 
@@ -129,17 +130,20 @@ view Plate(root: Note) {
   </g>
 }
 
-view Wolf() {
-  live is_held = bench.drag?.guest is some(:wolf(_))
+fn wolf_center(seat: Note) -> Point {
+  is_held = bench.drag?.guest is some(:wolf(_))
+  Point.at(
+    if is_held { hand.angle } else { glide.seating.middle(seat) },
+    glide.seating.wolf_radius(seat),
+  )
+}
 
+view Wolf() {
   if bench.wolf_seat is some(seat) {
     is_howling = player.sounding.intervals().has(fifth(seat))
     <Movable
       guest={:wolf(seat)}
-      at={Point.at(
-        if @is_held { hand.angle } else { glide.seating.middle(seat) },
-        glide.seating.wolf_radius(seat),
-      )}
+      at={wolf_center(seat)}
       aria-label="The wolf"
       aria-valuemin="0"
       aria-valuemax="11"
@@ -147,10 +151,23 @@ view Wolf() {
       aria-valuetext={fifth(seat).name()}
     >
       <g transform="scale({glide.seating.wolf_scale(seat)})">
-        <WolfFace mood={if is_howling { :howling } else { :watching }}/>
+        <g class="portrait">
+          <WolfFace mood={if is_howling { :howling } else { :watching }}/>
+        </g>
       </g>
     </Movable>
   } else {
     <g transform="translate(-295 300)"><WolfFace mood={:asleep}/></g>
   }
+}
+
+// The wolf's focus ring is drawn last, so that no seat or plate can hide part of it. Any larger,
+// and it would reach past the edge of a phone.
+view WolfRing(seat: Note) {
+  live radius = 53.5 * glide.seating.wolf_scale(seat)
+
+  <g class="wolf-ring" transform="translate({wolf_center(seat).svg()})">
+    <circle class="casing" r={@radius}/>
+    <circle r={@radius}/>
+  </g>
 }
