@@ -1,0 +1,37 @@
+import test_tabs { BrowserTab, css, open_tab, wait }
+import ../helpers { SilentStrings }
+import ../sound/strings { Strings }
+
+with test_tabs, Strings = SilentStrings {}
+
+fn open_with_a_lock(width: Int, height: Int) -> BrowserTab {
+  tab = open_tab("/")
+  tab.set_frame_rate(10)
+  tab.resize(width, height)
+  tab.click("Lock the plate G♯–E♭")
+  tab
+}
+
+// Whether a message is all in the window, and covers no key and no chord button.
+fn is_clear(tab: BrowserTab, message: Str, width: Int, height: Int) -> Bool {
+  box = tab.bounding_box(css(".toast", showing: message))
+  0.0 <= box.x <= F64(width) - box.width
+    and 0.0 <= box.y <= F64(height) - box.height
+    and tab.bounding_boxes(css(".keyboard, .pads")).all(part => not part.overlaps(box))
+}
+
+const equal_message = "Equal temperament, as nearly as your locks allow."
+
+test "a message can be read in full, and covers no key or chord button" {
+  set_time_limit(120s)
+  (width, height) = each((1280, 800), (390, 844))
+  tab = open_with_a_lock(width, height)
+  tab.click("Equal temperament")
+  wait(300ms)
+  expect is_clear(tab, equal_message, width, height)
+
+  // She goes back to the top to play.
+  tab.scroll_by(css("main"), 0.0, -5000.0)
+  wait(300ms)
+  expect is_clear(tab, equal_message, width, height)
+}
