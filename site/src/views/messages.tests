@@ -35,3 +35,17 @@ test "a message can be read in full, and covers no key or chord button" {
   wait(300ms)
   expect is_clear(tab, equal_message, width, height)
 }
+
+test "however the page is scrolled, no message covers the instrument" {
+  set_time_limit(5m)
+  (width, height) = each((1280, 800), (1280, 650), (820, 1180), (390, 844), (360, 640), (844, 390))
+  tab = open_with_a_lock(width, height)
+  for label in ["Pythagorean", "Vallotti", "Equal temperament"] { tab.click(label) }
+  tab.scroll_by(css("main"), 0.0, -5000.0)
+  for _ in 0..14 {
+    wait(200ms)
+    expect is_clear(tab, equal_message, width, height)
+    expect not tab.bounding_box(css(".toasts")).overlaps(tab.bounding_box(css(".instrument")))
+    tab.scroll_by(css("main"), 0.0, 70.0)
+  }
+}
