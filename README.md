@@ -49,7 +49,7 @@ These are only tested:
 - All that the page does with the rules: which move each control makes, which chords it remembers, what it draws, how fast strings throb, links, and rounding's question and its two scores. Random sessions read the locks and the score back from the screen as they go.
 - That legato playing is listed, scored and favored as detached playing is, against a plain model, on random performances and with buttons pressed while the list settles.
 - That a reload at any moment keeps the tuning and its locks, and that Undo and Escape put the wolf back.
-- That the keyboard alone reaches every control, and that the instrument never hides the focus.
+- That the keyboard alone reaches every control, that the instrument never hides the focus, and that no message covers the instrument.
 - That the wolf's whole focus ring shows, which site/test/focus.mjs reads from pictures of the built page.
 - The sound, which site/test/sound.mjs records from the built page in Chromium. In meantone, all 49 keys and their octaves are in tune to half a unit. Ringing strings follow a change of tuning, released ones are damped, and five intervals beat within 0.1 a second of what the page shows. It doesn't judge the tone, or use a real audio device.
 
@@ -65,6 +65,7 @@ These are only tested:
 - Between equally sour fifths, the wolf keeps the seat that you gave it, and moving it is a step to undo. The address doesn't keep that choice.
 - A retuning, or a move of the wolf, brings A back as near to 440 Hz as those limits allow.
 - Escape lets go of every key. Opening the list of pieces or keys lets go of those under your fingers, since the page can't hear them come up while it's open.
+- A message goes above or below the instrument, wherever the window has more room, and moves as you scroll. If there isn't room for several, the newest shows and the others scroll.
 - Each note has one name, so A♭ major is shown as G♯ major.
 - A string throbs at most 25 times a second, though the figure beside it is the true rate. Above 16, it's drawn as a buzz, and its swing is shallow. A screen needs more than 50 frames a second to show the fastest at their own rate.
 - A silent string throbs as it would from the octave below middle C. Where a chord doubles a note, the string follows the pair of keys whose beating overtones are lowest.

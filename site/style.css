@@ -60,6 +60,15 @@ h1 { font: italic 2rem/1.1 var(--font-heading); color: var(--gold) }
   background: linear-gradient(#1c2f27, #12201a);
 }
 
+/* Older messages scroll if there's no room for them. The list's own limit is an inline style. */
+.toasts {
+  --toasts-inset: auto 1rem 0.5rem auto;
+  max-height: min(var(--room) - 0.5rem, 80dvh) !important;
+  overflow-y: auto;
+}
+
+.toasts.above { --toasts-inset: 0.5rem auto auto 1rem }
+
 .study {
   display: grid;
   grid-template-columns: repeat(auto-fit, minmax(min(100%, 26rem), 1fr));

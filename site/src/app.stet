@@ -1,5 +1,4 @@
 import widgets/shortcuts { Command }
-import widgets/toasts
 import widgets/tooltips
 import ./rules/workbench { Workbench }
 import ./sound/harpsichord { Harpsichord }
@@ -15,6 +14,7 @@ import ./views/explanation { Explanation }
 import ./views/interval_buttons
 import ./views/keyboard { Keyboard }
 import ./views/ledger { Ledger }
+import ./views/messages { Messages }
 import ./views/piece_panel { PiecePanel }
 import ./views/rounding_question { RoundingQuestion }
 import ./views/score_panel { ScorePanel }
@@ -94,7 +94,7 @@ view Page() {
       <Ledger/>
     </div>
     if tuner.is_asking { <RoundingQuestion/> }
-    <toasts.ToastList/>
+    <Messages/>
     <tooltips.Tooltips/>
   </main>
 }

@@ -49,3 +49,10 @@ test "however the page is scrolled, no message covers the instrument" {
     tab.scroll_by(css("main"), 0.0, 70.0)
   }
 }
+
+test "a message keeps its place while rounding's question is open" {
+  tab = open_with_a_lock(1280, 800)
+  for label in ["C major", "Favor my chords", "Round the table"] { tab.click(label) }
+  wait(300ms)
+  expect tab.count(css("dialog")) == 1 and is_clear(tab, "The error score fell", 1280, 800)
+}
