@@ -47,8 +47,8 @@ view PlayedChords() {
       aria-label="Forget {chord.name()}"
       on.click={hearing.forget(position)}
     >
-      {chord.name()}
-      <Icon name={icons.x} class="cross"/>
+      <span class="name">{chord.name()}</span>
+      <span class="forget"><Icon name={icons.x} class="cross"/></span>
     </button>
   }
   <button class="link hint" on.click={hearing.in_turn(:forget_all)}>"Forget all"</button>

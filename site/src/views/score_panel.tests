@@ -1,5 +1,6 @@
 import test_tabs { BrowserTab, css, open_tab, role, wait }
 import ../helpers { SilentStrings, equal, meantone, plates, played, score }
+import ../rules/notes
 import ../sound/strings { Strings }
 
 with test_tabs, Strings = SilentStrings {}
@@ -121,4 +122,18 @@ test "Escape, or a stray Enter, answers the question with a no" {
   expect tab.count(role(:dialog)) == 1
   tab.press(each("escape", "enter"))
   expect tab.count(role(:dialog)) == 0 and plates(tab) == meantone
+}
+
+test "a chord's cross stands apart from its name, and a full list still fits" {
+  set_time_limit(120s)
+  tab = open_tab("/")
+  tab.resize(each(1280, 390), 800)
+  for root in 0..12 { tab.click("{notes.name(root)} minor") }
+  crosses = tab.bounding_boxes(css(".played .cross"))
+  for at, name in tab.bounding_boxes(css(".played .name")) {
+    expect crosses[at].x - (name.x + name.width) >= 8.0
+  }
+
+  (list, last) = (tab.bounding_box(css(".played")), tab.bounding_box("Forget all"))
+  expect crosses.size == 12 and last.y + last.height <= list.y + list.height
 }
