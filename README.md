@@ -25,7 +25,7 @@ These are proved, for calls that return. No proof says what's drawn or heard, or
 - **Octaves stay pure.** The frequency that's worked out for a key is exactly twice that of the key an octave below.
 - **Locked intervals never move.** The page keeps its tuning in a `Workbench`. No move, drag, canceled drag or retuning there changes a locked interval, or adds or drops a lock, and a method that's added later has to prove the same. Locking or unlocking changes that one lock, and no pitch.
 - **Favoring and rounding never raise the error score unasked.** Both go by the chords that the page remembers, and rounding holds back just when the score would rise. The score is the root mean square error of the chords' fifths and thirds, rounded down. Finding those intervals and adding up their errors are only tested.
-- While a key may yet prove to be legato, what you do waits in a queue. That loses and repeats nothing, lets only a key's release go out of turn, and gives up whatever has waited 300 ms as soon as it's asked. Which releases it moves, and that the page asks in time, are only tested.
+- While a key may yet prove to be legato, what you do waits in a queue. That loses and repeats nothing, lets only a key's release go out of turn, and is never held up by a press that's 300 ms old. Which releases it moves, and that the page empties it in time, are only tested.
 - Moving a note takes along just the notes that locks tie to it, and stops short only at a limit.
 - Making an interval pure moves only its two notes and those tied to them. It's refused, and nothing moves, just when no way of moving those would do.
 - The wolf is a fifth that no other is sourer than, and there's none just when all are under 300 units from pure. Moving it swaps two fifths' errors and leaves the other ten. It's refused a seat, and nothing moves, just when no tuning within the locks and limits has that swap. A drag makes just that one swap, or none, whichever seats it crosses.
@@ -34,7 +34,7 @@ The compiler checks the claims in app.stet that close off other routes:
 
 - A `Workbench` is made only as the page opens.
 - Apart from Undo and Redo, only a plate or a padlock button changes a lock.
-- Nothing adds a chord, favors or rounds except by way of that queue.
+- Only the code that empties the queue for legato adds a chord, favors, or rounds without asking.
 - Only the panel of historical tunings and the button "Round it anyway" can set a temperament whatever its score.
 
 They wouldn't stop state/bench.stet from putting back an old copy of its `Workbench`, since a var can't hold a `unique` value. Random sessions test for that. A new kind of retuning, or a further move after one, would need its own claim about the score.
@@ -56,7 +56,7 @@ These are only tested:
 ## Other rules that you might notice
 
 - The last twelve chords count as played, including a piece's bars. A chord needs a fifth or a third, and each counts once however it's doubled or inverted. What the page sounds to accompany a drag doesn't count.
-- A chord grows until a key is let go. When two keys overlap by less than 150 ms, and each is also down for at least 150 ms without the other, the older counts as let go just before the newer went down. So legato chords are heard apart, and a tapped or rolled chord is still one. An overlap of 150 ms or more joins two chords, and so does a shorter one if either key is alone for less than 150 ms. The rule is for typed keys and pointers, and doesn't touch the sound, Hold, the chord buttons or the pieces.
+- A chord grows until a key is let go. When two keys overlap by less than 150 ms, and each is also down for at least 150 ms without the other, the older counts as let go just before the newer went down. So legato chords are heard apart, and a tapped or rolled chord is still one. An overlap of 150 ms or more joins two chords, and so does a shorter one if either key is alone for less than 150 ms. The rule is for typed keys and pointers, and doesn't touch the sound, Hold, the chord buttons or the pieces. Keys are timed as the page hears them, so if the device stalls, an overlap can seem longer than it was.
 - The list and the beats panel may take up to 300 ms from the newer key to settle, and never show a legato overlap. A chord, Favor my chords, Round the table or Forget all that comes meanwhile waits its turn. Rounding asks if it would raise either the score that you see or the settled one.
 - Rounding that would raise the score gives both figures, and asks first. "Round it anyway", like picking a historical tuning, is your own choice and not an automatic retuning.
 - A piece plays on behind rounding's question, and the question's scores follow it. So it may come to say that the score would fall, and it still waits for an answer.
@@ -84,4 +84,4 @@ These are only tested:
 | sound/ | The Web Audio harpsichord, behind a port that tests listen in on |
 | views/ | The table, the keyboard and the panels, each with its styles and page tests |
 
-It uses Stet's look, icons, data table, undo, dialog, toasts, tabs, tooltips, shortcuts and list keys. It leaves out extra/sortable, since notes slide by degrees and never change order. The keys that play notes don't go through shortcuts, which doesn't report when a key is let go. Rounding's question is an `AlertDialog`, since the words of `dialog.confirm` can't change while it's open.
+It uses Stet's look, icons, data table, undo, dialog, toasts, tabs, tooltips, shortcuts and list keys. It leaves out extra/sortable, since notes slide by degrees and never change order. The keys that play notes don't go through shortcuts, which doesn't report when a key is let go. Rounding's question is an `AlertDialog`, since the words of `dialog.confirm` can't change while it's open. Messages don't use widgets/floating, since the list of toasts is already a popover and only needs a corner.

@@ -20,6 +20,8 @@ pub type Queue<T> { waiting: List<Entry<T>>, down: Map<Finger, Press> }
 pub fn Queue.new() -> Queue<T> { Queue { waiting: [], down: Map() } }
 
 pub fn Queue.add(edit self, take event: Event<T>, now: MonotonicTime) {
+  claim identical(@waiting, old @waiting + [Entry { at: now, event }])
+
   @waiting.push(Entry { at: now, event })
 }
 
