@@ -7,7 +7,8 @@ Twelve pure fifths overshoot the octave, so every keyboard tuning has to hide th
 - **Watch the strings.** A pure interval sits still, and any other throbs once for each beat that you hear, up to 25 times a second.
 - **Lock** a fifth by clicking its plate, or any fifth or third by its padlock button.
 - **Favor my chords** retunes for what you've just played. **Round the table** makes every key equal, as far as the locks allow.
-- Start from any of seven historical tunings, undo any change of tuning, or send a friend the address.
+- **Write a piece of your own,** of up to 200 bars, and then hear it, transpose it and tune for it.
+- Compare seven historical tunings and start from any of them, undo any change of tuning, or send a friend the address.
 
 It's written in Stet, whose pages are experimental. It has been tried only in Chromium.
 
@@ -66,13 +67,38 @@ These are only tested:
 - A retuning, or a move of the wolf, brings A back as near to 440 Hz as those limits allow.
 - Escape lets go of every key. Opening the list of pieces or keys lets go of those under your fingers, since the page can't hear them come up while it's open.
 - A message goes above or below the instrument, wherever the window has more room, and moves as you scroll. If there isn't room for several, the newest shows and the others scroll.
-- Each note has one name, so A♭ major is shown as G♯ major.
+- On the table, the chord buttons, the list of chords played and the ledger, each note has one name, so A♭ major is shown as G♯ major.
+- The beats panel spells a chord button's or a symbol's notes from its root, and a list of notes as its bar shows it. A note that would need a double sharp or flat takes the table's name. So do keys that you play, the built-in pieces, and what accompanies a drag. An octave's number goes with the letter, so B♯3 is the key C4.
+- While the wolf is asleep, the page names the major third that's furthest from pure. In a tie, it's the first clockwise from C.
+- Beside each historical tuning is the score that picking it would give, with your locks as they are. The lowest is marked, or all that tie. With no chords and no piece, there are no figures.
 - A string throbs at most 25 times a second, though the figure beside it is the true rate. Above 16, it's drawn as a buzz, and its swing is shallow. A screen needs more than 50 frames a second to show the fastest at their own rate.
 - A silent string throbs as it would from the octave below middle C. Where a chord doubles a note, the string follows the pair of keys whose beating overtones are lowest.
 - If your device asks for reduced motion, strings show their sourness by width and color alone.
-- A reload keeps the tuning and its locks, but not the chords or the undo history.
+- A reload keeps the tuning, its locks and the piece in use, but not the chords played or the undo history.
 - The address keeps the tuning and its locks. It follows 300 ms after the last change, and until then the tab's session storage has them.
 - Undo goes back a million steps, and each repeat of an arrow key is one.
+
+## A piece of your own
+
+Write 1 to 200 bars in "My piece", one chord each, with white space or "|" between them. Typing there never plays a note or changes the tuning.
+
+- A note is a capital from A to G, with at most one of ♯, #, ♭ or b.
+- A symbol is a note, alone or followed by m, 5, °, dim, +, aug, sus, 7, m7, maj7, °7, dim7 or m7b5. It may end in "/" and a bass note, which joins the chord.
+- Any other chord is two to six notes joined by "-" or "·", bass first. It needs a fifth or a third, which goes by the keys, so C-F and C-D♯ will do.
+- Anything else is refused, and nothing changes. The message gives the first bad word and its bar, or the limit if that's reached first. Bar lines with nothing between them don't make a bar.
+
+While a piece is in use, it stands for the chords played.
+
+- The score, Favor my chords, rounding's question and the historical tunings' figures go by all of its bars, so a chord that's written twice counts twice.
+- What you play meanwhile sounds, but isn't remembered. "Put it away" brings back the list as it was, and leaves the box alone.
+- Using, transposing or putting away a piece never changes the tuning or its locks, and isn't a step to undo. Like Favor my chords, each waits its turn while the list settles.
+- A bar is shown as you wrote it, but with ♯ and ♭ in its notes' names. Transposed bars use the table's names.
+- A bar sounds each of its notes once. The bass is in the octave below middle C, and the rest are within an octave above it. Transposing moves every key by the same distance, from −6 to +6 semitones.
+- Pressing a bar stops whatever piece is playing, as a chord button does. Tab stops at one bar, and the arrow keys, Home and End go on from there.
+- "Use this piece" picks "My piece" in the list of pieces, at a transposition of 0, even if the text is the same. If any piece is playing, yours takes over from its first bar. Transposing starts it again too, as a change of key does.
+- Transpose takes the place of the list of keys while "My piece" is picked. Putting the piece away stops it, but lets a built-in piece play on.
+- The list follows the sounding bar, unless you've scrolled away from it.
+- The address keeps the text in use and its transposition. They come after the "#", since a server might refuse so long a query. If a link's piece can't be read, the page says so, and still opens its tuning.
 
 ## The code
 
