@@ -28,6 +28,8 @@ pub fn of_kind(kind: Kind) -> List<Interval> { List.filled_by(12, root => Interv
 
 pub fn fifth(root: Note) -> Interval { Interval { root, kind: :fifth } }
 
+pub fn major_third(root: Note) -> Interval { Interval { root, kind: :major_third } }
+
 pub fn Interval.top(self) -> Note { (@root + @kind.seats) % 12 }
 
 // The fifth or third that two notes make, whichever is lower.

@@ -1,5 +1,5 @@
 // Where the wolf sits, and how to move it.
-import ./intervals { Interval, fifth }
+import ./intervals { Interval, fifth, major_third }
 import ./moves
 import ./notes { Note }
 import ./tuning { Party, Tuning, party_where }
@@ -23,6 +23,27 @@ pub fn seat(tuning: Tuning, preferred: Note = 0) -> Note? {
   }
 
   if tuning.error(fifth(sourest)).abs() >= least_error { sourest } else { none }
+}
+
+// A wolf that's asleep can still leave a third howling.
+pub fn sourest_major_third(tuning: Tuning) -> Interval {
+  claim result.kind == :major_third
+  claim every root in 0..12 {
+    tuning.error(major_third(root)).abs() <= tuning.error(result).abs()
+  }
+
+  // A tie goes to the first root clockwise from C.
+  claim every root in 0..result.root {
+    tuning.error(major_third(root)).abs() < tuning.error(result).abs()
+  }
+
+  var sourest = major_third(0)
+  for root in 1..12 {
+    third = major_third(root)
+    if tuning.error(third).abs() > tuning.error(sourest).abs() { sourest = third }
+  }
+
+  sourest
 }
 
 // Has two fifths trade errors. Returns false, and does nothing, if a lock or a limit is in the way.

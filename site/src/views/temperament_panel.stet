@@ -1,6 +1,7 @@
 // Says where the wolf is, and offers the historical tunings.
 import ../rules/intervals { fifth }
 import ../rules/temperaments { Temperament }
+import ../rules/wolf
 import ../state/bench
 import ./wording
 
@@ -11,8 +12,10 @@ pub view WolfReport() {
       <strong>"The wolf sits at {fifth(seat).name()}."</strong>
       " That fifth is {wording.width(error)}, or {wording.cents(error)}."
     } else {
+      third = wolf.sourest_major_third(bench.tuning)
       <strong class="calm">"The wolf is asleep."</strong>
       " The excess is all still here, but it’s spread too thin to howl."
+      " The sourest major third is {third.name()}, {wording.width(bench.tuning.error(third))}."
     }
   </p>
 }
