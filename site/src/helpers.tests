@@ -52,6 +52,8 @@ pub fn keys_down(tab: BrowserTab) -> Int { tab.count(css(".key[aria-pressed=true
 
 pub fn played(tab: BrowserTab) -> Text { tab.texts(css(".played .chord")).join(" ") }
 
+pub fn beats(tab: BrowserTab) -> Text { tab.texts(css(".beats b")).join(" ") }
+
 pub fn score(tab: BrowserTab) -> Text { tab.texts(css(".score strong")).join("") }
 
 // How far the string bows. Its path begins "M x 0 Q 0 bow".

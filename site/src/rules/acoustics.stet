@@ -1,4 +1,5 @@
 // What a tuning sounds like: each key's frequency, and the beats between two keys.
+import ./chords { Chord }
 import ./intervals { Interval, Kind }
 import ./notes { KeyNumber, highest_key, lowest_key }
 import ./tuning { Tuning }
@@ -73,7 +74,7 @@ pub fn Pair.error(self, tuning: Tuning) -> Int {
   if notes.of_key(@low) == @interval.root { error } else { -error }
 }
 
-pub fn Pair.name(self) -> Text { "{notes.key_name(@low)}–{notes.key_name(@high)}" }
+pub fn Pair.name(self, chord: Chord) -> Text { "{chord.key_name(@low)}–{chord.key_name(@high)}" }
 
 // Gives one pair for each interval among the keys. Where a note is doubled, it's the pair with the
 // lowest overtones, since those beat loudest.

@@ -27,6 +27,7 @@ test "no key can be tuned past the next one" {
 }
 
 test "a chord with doubled notes has one pair for each interval" {
-  expect pairs_among([64, 48, 55, 60]).map(it => it.name()) == ["C3–G3", "C3–E4", "G3–E4"]
+  chord = Chord { keys: [64, 48, 55, 60] }
+  expect pairs_among(chord.keys).map(it => it.name(chord)) == ["C3–G3", "C3–E4", "G3–E4"]
   expect pairs_among([48, 60, 62]).is_empty()
 }

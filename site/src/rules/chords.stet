@@ -1,6 +1,7 @@
 // Chords, their names, and the error score that a tuning gets for them.
 import ./intervals { Interval }
 import ./notes { KeyNumber, Note }
+import ./spelling { Spelling }
 import ./tuning { Tuning }
 
 // This many chords count as "just played".
@@ -18,23 +19,55 @@ pub table Quality | label: Str      | suffix: Str {
   major_seventh   | "major seventh" | "maj7"
 }
 
-table semitones(quality: Quality) -> List<Int> {
-  :major         => [0, 4, 7]
-  :minor         => [0, 3, 7]
-  :open_fifth    => [0, 7]
-  :diminished    => [0, 3, 6]
+// How many fifths above the root each note is, which gives both its key and its name.
+pub table fifths(quality: Quality) -> List<Int> {
+  :major         => [0, 4, 1]
+  :minor         => [0, -3, 1]
+  :open_fifth    => [0, 1]
+  :diminished    => [0, -3, -6]
   :augmented     => [0, 4, 8]
-  :suspended     => [0, 5, 7]
-  :seventh       => [0, 4, 7, 10]
-  :minor_seventh => [0, 3, 7, 10]
-  :major_seventh => [0, 4, 7, 11]
+  :suspended     => [0, -1, 1]
+  :seventh       => [0, 4, 1, -2]
+  :minor_seventh => [0, -3, 1, -2]
+  :major_seventh => [0, 4, 1, 5]
 }
 
-pub data Chord { keys: List<KeyNumber> }
+// A note that has no spelling here goes by the table's name.
+pub data Chord { keys: List<KeyNumber>, spellings: List<Spelling> = [] }
 
 // The chord in close position, with its root in the octave below middle C.
 pub fn Chord.on(root: Note, quality: Quality) -> Chord {
-  Chord { keys: semitones(quality).map(step => KeyNumber(notes.tenor_key(root) + step)) }
+  Chord.over(root, fifths(quality).map(step => spelling.above(spelling.at_table(root), step)))
+}
+
+// The bass is in the octave below middle C, and each other note is within an octave above it.
+pub fn Chord.over(bass: Note, take spellings: List<Spelling>) -> Chord {
+  lowest = notes.tenor_key(bass)
+  var keys: List<KeyNumber> = [lowest]
+  for key in lowest + 1..lowest + 12 {
+    if spellings.any(it => spelling.note(it) == notes.of_key(key)) { keys.push(key) }
+  }
+
+  Chord { keys, spellings }
+}
+
+// The notes that stay keep their spellings.
+pub fn Chord.with_keys(self, take keys: List<KeyNumber>) -> Chord {
+  var chord = Chord { keys }
+  chord.spellings = @spellings.filter(it => chord.has(spelling.note(it)))
+  chord
+}
+
+fn Chord.spell(self, note: Note) -> Spelling {
+  @spellings.first_where(it => spelling.note(it) == note) else spelling.at_table(note)
+}
+
+pub fn Chord.key_name(self, key: KeyNumber) -> Text {
+  spelling.key_name(key, @spell(notes.of_key(key)))
+}
+
+pub fn Chord.interval_name(self, interval: Interval) -> Text {
+  "{spelling.name(@spell(interval.root))}–{spelling.name(@spell(interval.top()))}"
 }
 
 pub fn Chord.has(self, note: Note) -> Bool { @keys.any(key => notes.of_key(key) == note) }

@@ -52,9 +52,9 @@ pub fn toggle_lock(interval: Interval) { @work.toggle_lock(interval) }
 
 pub fn nudge(note: Note, distance: Int) { @work.nudge(note, distance) }
 
-pub fn make_pure(interval: Interval) {
+pub fn make_pure(interval: Interval, name: Str) {
   if not @work.make_pure(interval) {
-    toasts.show("{interval.name()} can’t be made pure. {why_refused}")
+    toasts.show("{name} can’t be made pure. {why_refused}")
   }
 }
 

@@ -7,7 +7,7 @@ import ./recent
 import ./tuner
 
 pub type Step =
-  | pluck(held: List<KeyNumber>)
+  | pluck(held: Chord)
   | begin_bar(Chord)
   | add(Chord)
   | grow(Chord)
@@ -65,7 +65,7 @@ fn catch_up() {
 fn take_step(step: Step) {
   match step {
     :pluck(held) => {
-      chord = Chord { keys: held + @queue.keys_down() }
+      chord = held.with_keys(held.keys + @queue.keys_down())
       if not chord.intervals().is_empty() { @last_heard = chord }
     }
     :begin_bar(chord) => {

@@ -1,5 +1,5 @@
 import test_tabs { BrowserTab, css, role, wait }
-import ../helpers { SilentStrings, meantone, plates, played, score }
+import ../helpers { SilentStrings, beats, meantone, plates, played, score }
 import ../performances {
   Stroke, chords_of, detached, open_to_play, random_strokes, strokes_of, type_all, type_part,
 }
@@ -17,8 +17,6 @@ fn after_playing(performance: Str) -> BrowserTab {
   type_all(tab, strokes_of(performance))
   tab
 }
-
-fn beats(tab: BrowserTab) -> Text { tab.texts(css(".beats b")).join(" ") }
 
 test "a cadence that's played legato is listed chord by chord, and favoring makes it pure" {
   tab = after_playing(

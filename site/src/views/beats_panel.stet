@@ -29,13 +29,16 @@ view Beat(pair: Pair) {
 
   <li>
     <div>
-      <b>{pair.name()}</b>
+      <b>{pair.name(hearing.last_heard)}</b>
       <small>{wording.width(pair.error(bench.tuning))}</small>
     </div>
     <svg viewBox="-40 -16 80 32" aria-hidden="true">
       <Throb length={72.0} error={@error} beat_rate={@beat_rate}/>
     </svg>
     <span class="rate">"{@beat_rate.to_fixed(1)}/s"</span>
-    <IntervalButtons interval={pair.interval}/>
+    <IntervalButtons
+      interval={pair.interval}
+      name={hearing.last_heard.interval_name(pair.interval)}
+    />
   </li>
 }

@@ -2,27 +2,27 @@ import icons { Icon }
 import ../rules/intervals { Interval }
 import ../state/bench
 
-pub view IntervalButtons(interval: Interval) {
+pub view IntervalButtons(interval: Interval, name: Str) {
   <span class="interval-buttons">
     <button
       class="ghost icon small"
-      aria-label="Make {interval.name()} pure"
+      aria-label="Make {name} pure"
       data-tip="Make it pure"
       disabled={bench.tuning.is_locked(interval) or bench.tuning.error(interval) == 0}
-      on.click={bench.make_pure(interval)}
+      on.click={bench.make_pure(interval, name)}
     >
       <Icon name={icons.sparkles}/>
     </button>
-    <LockButton interval={interval}/>
+    <LockButton interval={interval} name={name}/>
   </span>
 }
 
-view LockButton(interval: Interval) {
+view LockButton(interval: Interval, name: Str) {
   live is_locked = bench.tuning.is_locked(interval)
 
   <button
     class="ghost icon small"
-    aria-label="Lock {interval.name()}"
+    aria-label="Lock {name}"
     aria-pressed={@is_locked}
     data-tip={if @is_locked { "Unlock it" } else { "Lock it" }}
     on.click={bench.toggle_lock(interval)}

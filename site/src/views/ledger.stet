@@ -72,6 +72,6 @@ view Cell(entry: Entry, field: Text) {
     </b>
     "cents" => "{wording.sign(entry.units)}{intervals.to_cents(entry.units.abs()).to_fixed(1)}"
     "beat_rate" => "{entry.beat_rate.to_fixed(1)}"
-    else => <IntervalButtons interval={entry.interval}/>
+    else => <IntervalButtons interval={entry.interval} name={entry.name}/>
   }
 }
