@@ -34,6 +34,22 @@ pub fn key_name(key: KeyNumber, spelled: Spelling) -> Text {
   "{name(spelled)}{(key - sharps(spelled)) / 12 - 1}"
 }
 
+// Reads the note that a word begins with, and also gives the rest of the word.
+pub fn parse_start(word: Str) -> (Spelling, Str)? {
+  natural = (try letters.find(try word.bytes.first())) - 1
+  rest = word[1..]
+  for (sign, fifths) in [("♯", 7), ("#", 7), ("♭", -7), ("b", -7)] {
+    if rest.strip_prefix(sign) is some(after) { return (natural + fifths, after) }
+  }
+
+  (natural, rest)
+}
+
+pub fn parse(word: Str) -> Spelling? {
+  (spelled, rest) = try parse_start(word)
+  if rest.is_empty() { spelled } else { none }
+}
+
 expect List.filled_by(21, at => name(at - 8)).join(" ")
   == "F♭ C♭ G♭ D♭ A♭ E♭ B♭ F C G D A E B F♯ C♯ G♯ D♯ A♯ E♯ B♯"
 

@@ -1,0 +1,61 @@
+// One chord as she writes it, which is either a symbol such as "Am7/G" or a list such as "G-C-D".
+import ./chords { Chord }
+import ./spelling { Spelling }
+
+pub type Written =
+  | symbol(root: Spelling, suffix: Suffix, bass: Spelling?)
+  | listed(bass: Spelling, upper: List<Spelling>, joiner: Text)
+
+pub data Suffix { text: Text, fifths: List<Int> }
+
+table fifths_for(suffix: Str) -> List<Int>? {
+  ""             => chords.fifths(:major)
+  "m"            => chords.fifths(:minor)
+  "5"            => chords.fifths(:open_fifth)
+  "°" or "dim"   => chords.fifths(:diminished)
+  "+" or "aug"   => chords.fifths(:augmented)
+  "sus"          => chords.fifths(:suspended)
+  "7"            => chords.fifths(:seventh)
+  "m7"           => chords.fifths(:minor_seventh)
+  "maj7"         => chords.fifths(:major_seventh)
+  "°7" or "dim7" => chords.fifths(:diminished) + [-9]
+  "m7b5"         => chords.fifths(:diminished) + [-2]
+  else           => none
+}
+
+pub fn parse(word: Str) -> Written? { parse_symbol(word) else try parse_list(word) }
+
+fn parse_symbol(word: Str) -> Written? {
+  (head, tail) = word.cut('/')
+  (root, text) = try spelling.parse_start(head)
+  suffix = Suffix { text, fifths: try fifths_for(text) }
+  bass = tail else return :symbol(root, suffix, none)
+  :symbol(root, suffix, try spelling.parse(bass))
+}
+
+fn parse_list(word: Str) -> Written? {
+  hyphenated = word.replace("·", "-")
+  var found = List<Spelling>()
+  for part in hyphenated.split('-') { found.push(try spelling.parse(part)) }
+  if not 2 <= found.size <= 6 { return none }
+  :listed(found[0], found[1..], if word.has('-') { "-" } else { "·" })
+}
+
+pub fn Written.name(self) -> Text {
+  match self {
+    :symbol(root, suffix, none) => spelling.name(root) + suffix.text
+    :symbol(root, suffix, some(bass)) => "{spelling.name(root)}{suffix.text}/{spelling.name(bass)}"
+    :listed(bass, upper, joiner) => ([bass] + upper).map(it => spelling.name(it)).join(joiner)
+  }
+}
+
+pub fn Written.chord(self) -> Chord {
+  match self {
+    :symbol(root, suffix, given_bass) => {
+      // The bass comes last, so if the chord has that note already, it's spelled from the root.
+      bass = given_bass else root
+      Chord.over(spelling.note(bass), suffix.fifths.map(it => spelling.above(root, it)) + [bass])
+    }
+    :listed(bass, upper, _) => Chord.over(spelling.note(bass), [bass] + upper)
+  }
+}

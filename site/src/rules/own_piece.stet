@@ -1,0 +1,35 @@
+// A piece that she has written, with one chord to a bar.
+import unicode
+import ./chords { Chord }
+import ./notation { Written }
+
+pub const max_bars = 200
+
+pub type Refusal =
+  | no_bars
+  | too_many_bars
+  | unreadable(word: Text, bar: Int)
+  | no_interval(word: Text, bar: Int)
+
+pub type OwnPiece { pub readonly text: Text, written: List<Written> }
+  claim 1 <= @written.size <= max_bars
+
+pub data Bar { name: Text, chord: Chord }
+
+pub fn OwnPiece.parse(text: Str) -> OwnPiece {
+  spaced = text.replace("|", " ")
+  var written = List<Written>()
+  for word in unicode.words(spaced) {
+    if written.size == max_bars { fail Refusal.too_many_bars }
+    bar = notation.parse(word) else fail Refusal.unreadable(word, written.size + 1)
+    if bar.chord().intervals().is_empty() { fail Refusal.no_interval(word, written.size + 1) }
+    written.push(bar)
+  }
+
+  if written.is_empty() { fail Refusal.no_bars }
+  OwnPiece { text, written }
+}
+
+pub fn OwnPiece.bars(self) -> List<Bar> {
+  @written.map(bar => Bar { name: bar.name(), chord: bar.chord() })
+}
