@@ -96,9 +96,13 @@ h1 { font: italic 2rem/1.1 var(--font-heading); color: var(--gold) }
 
   .intro { grid-area: intro }
   .instrument { grid-area: instrument; position: sticky; bottom: 0; z-index: 1 }
-  .tuner { grid-area: tuner }
+  .tuner { grid-area: tuner; gap: 0.5rem }
+  .tuner .panel { gap: 0.35rem }
   .history { grid-area: history }
   .stage { grid-area: stage; width: min(100%, clamp(24rem, 100dvh - 15.5rem, 52rem)) }
+
+  /* If a panel beside the table grows, the table doesn't sink behind the instrument. */
+  .stage { position: sticky; bottom: 14rem }
 
   /* The instrument covers the bottom of the window, so the focus has to scroll clear of it. */
   html:not(:has(.instrument :focus)) { scroll-padding-bottom: 14rem }
@@ -106,7 +110,6 @@ h1 { font: italic 2rem/1.1 var(--font-heading); color: var(--gold) }
 
 @media (min-width: 66rem) and (max-height: 46rem) {
   .room { padding-block: 0.5rem }
-  .tuner { gap: 0.6rem }
   .stage { align-self: start; width: min(100%, max(24rem, 100dvh - 12.5rem)) }
 }
 

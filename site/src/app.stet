@@ -30,9 +30,9 @@ claim never uses Workbench.new except [bench.work]
 // Apart from Undo and Redo, only a plate or a padlock button locks or unlocks anything.
 claim never uses Workbench.toggle_lock except [table.Plate, interval_buttons.LockButton]
 
-// A retuning is judged by the chords that the page shows as played.
-claim before bench.favor(played) { played == recent.played }
-claim before bench.round(played) { played == recent.played }
+// A retuning is judged by the chords that the page lists, which are her piece's if it's in use.
+claim before bench.favor(played) { played == recent.judged }
+claim before bench.round(played) { played == recent.judged }
 claim never uses Workbench.favor except [bench.favor]
 claim never uses Workbench.round except [bench.round]
 

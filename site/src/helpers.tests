@@ -52,6 +52,29 @@ pub fn keys_down(tab: BrowserTab) -> Int { tab.count(css(".key[aria-pressed=true
 
 pub fn played(tab: BrowserTab) -> Text { tab.texts(css(".played .chord")).join(" ") }
 
+pub const prelude = """
+  C Dm7/C G7/B C | Am/C D7/C G/B Cmaj7/B | Am7 D7 G C#dim7/G
+  Dm/F Bdim7/F C/E Fmaj7/E | Dm7 G7 C C7 | Fmaj7 F#dim7 Ab-F-B-C-D G7
+  C/G G-C-D-F G7 F#dim7/G | C/G G-C-D-F G7 C7 | Dm7/C G7/C C
+  """
+
+pub fn use_piece(tab: BrowserTab, text: Str) {
+  // A long piece would be slow to type.
+  tab.type("My piece", text.first_bytes(20))
+  if text.size > 20 { tab.paste("My piece", text[text.first_bytes(20).size..]) }
+  tab.click("Use this piece")
+}
+
+pub fn open_with_piece(text: Str) -> BrowserTab {
+  tab = open_tab("/")
+  tab.set_frame_rate(2)
+  use_piece(tab, text)
+  tab
+}
+
+// Each bar's name and score.
+pub fn bars(tab: BrowserTab) -> Text { tab.texts(css(".bar b, .bar small")).join(" ") }
+
 pub fn beats(tab: BrowserTab) -> Text { tab.texts(css(".beats b")).join(" ") }
 
 pub fn score(tab: BrowserTab) -> Text { tab.texts(css(".score strong")).join("") }

@@ -60,7 +60,7 @@ test "on a small laptop, Tab brings a row of beats out from behind the instrumen
 test "a disabled button that's behind the instrument doesn't take a click from Hold" {
   tab = open_with_a_chord()
   tab.resize(1280, 650)
-  (button, hold) = (tab.bounding_box("Make G–B pure"), tab.bounding_box(css(".hold label")))
+  (button, hold) = (tab.bounding_box("Make C–E pure"), tab.bounding_box(css(".hold label")))
   expect button.overlaps(hold)
   tab.point_at(css("main"), max(button.x, hold.x) + 9.0, max(button.y, hold.y) + 5.0)
   tab.pointer_down()

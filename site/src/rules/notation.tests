@@ -1,5 +1,3 @@
-import ./notes
-
 fn sounds(word: Str) -> Text {
   chord = parse(word)?.chord() else return "nothing"
   chord.keys.map(key => chord.key_name(key)).join(" ")

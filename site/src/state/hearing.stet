@@ -1,9 +1,11 @@
 // What the page makes of her playing. It takes a moment to tell whether a key was played legato, so
-// whatever adds to the list of chords, or is judged by it, takes its turn here.
+// whatever adds to the list of chords, replaces it or is judged by it takes its turn here.
 import ../rules/chords { Chord }
 import ../rules/legato { Event, Finger, Queue }
 import ../rules/notes { KeyNumber }
+import ../rules/own_piece { OwnPiece }
 import ./recent
+import ./stand
 import ./tuner
 
 pub type Step =
@@ -15,6 +17,8 @@ pub type Step =
   | forget_all
   | favor
   | round
+  | use_piece(OwnPiece)
+  | put_piece_away
 
 var queue = Queue<Step>()
 
@@ -78,5 +82,7 @@ fn take_step(step: Step) {
     :forget_all => recent.forget_all()
     :favor => tuner.favor_chords()
     :round => tuner.round_table()
+    :use_piece(piece) => stand.use(piece)
+    :put_piece_away => stand.put_away()
   }
 }

@@ -1,16 +1,19 @@
 // The chords that she has just played, with the oldest first.
 import ../rules/chords { Chord, memory }
 import ./bench
+import ./stand
 
 pub var played: List<Chord> = []
 
 // The keys of a chord never land together, so the last chord can grow until a key is let go.
 var is_growing = false
 
-pub live score = chords.score(bench.tuning, @played)
+// While her piece is in use, it stands for the chords played.
+pub live judged = if stand.is_in_use { stand.bars.map(bar => bar.chord) } else { @played }
+pub live score = chords.score(bench.tuning, @judged)
 
 pub fn grow(chord: Chord) {
-  if chord.intervals().is_empty() { return }
+  if stand.is_in_use or chord.intervals().is_empty() { return }
   if @is_growing { _ = @played.pop() }
   @played.push(chord)
   if @played.size > memory { _ = @played.remove(0) }

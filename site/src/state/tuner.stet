@@ -9,11 +9,11 @@ import ./recent
 pub var is_asking = false
 
 live rounded = retune.approach(bench.tuning, :equal)
-pub live score_if_rounded = chords.score(@rounded, recent.played)
+pub live score_if_rounded = chords.score(@rounded, recent.judged)
 
 pub fn favor_chords() {
   before = copy recent.score
-  bench.favor(recent.played)
+  bench.favor(recent.judged)
   toasts.show(
     if recent.score < before {
       "The error score fell from {before} to {recent.score}."
@@ -23,7 +23,7 @@ pub fn favor_chords() {
   )
 }
 
-pub fn round_table() { @is_asking = not bench.round(recent.played) }
+pub fn round_table() { @is_asking = not bench.round(recent.judged) }
 
 pub fn ask() { @is_asking = true }
 

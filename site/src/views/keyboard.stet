@@ -8,6 +8,9 @@ pub fn key_down(event: KeyEvent) {
   // A Mac reports no key as let go while Command is down.
   if event.meta { player.lift_all() }
   if event.repeat or event.ctrl or event.meta or event.alt { return }
+
+  // Only the box for her piece has a selection. `in_text_field` would silence the lists too.
+  if event.selection is not none { return }
   key = typing.key_for(event.code) else return
   event.prevent_default()
   player.press(:typing(event.code), key)

@@ -4,6 +4,7 @@ import ../rules/notes { Note }
 import ../rules/pieces { Piece }
 import ../rules/typing
 import ../state/player
+import ./piece_box { PieceBox }
 
 var piece = Piece.prelude
 var tonic: Note = 0
@@ -58,5 +59,6 @@ pub view PiecePanel() {
         <Icon name={if player.is_performing { icons.square } else { icons.play }}/>
       </button>
     </div>
+    <PieceBox/>
   </section>
 }

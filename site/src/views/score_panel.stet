@@ -1,26 +1,33 @@
-// The chords that were just played, their score, and the two retunings that the page can make.
+// The chords just played or her piece's bars, their score, and the page's two retunings.
 import icons { Icon }
 import ../rules/chords
 import ../state/bench
 import ../state/hearing
 import ../state/recent
+import ../state/stand
+import ./bar_list { BarList }
 import ./wording
 
 pub view ScorePanel() {
   <section class="panel">
-    <h2>"What you’ve played"</h2>
-    <div class="played" tabindex="-1">
-      if recent.played.is_empty() {
-        <p class="hint">
-          "Your last {chords.memory} chords gather here. Try a green one above the keyboard, and then a red one."
-        </p>
-      } else {
-        <PlayedChords/>
-      }
-    </div>
+    if stand.is_in_use {
+      <h2>"Your piece, in {stand.bars.size.with_noun("bar", "bars")}"</h2>
+      <BarList/>
+    } else {
+      <h2>"What you’ve played"</h2>
+      <div class="played" tabindex="-1">
+        if recent.played.is_empty() {
+          <p class="hint">
+            "Your last {chords.memory} chords gather here. Try a green one above the keyboard, and then a red one."
+          </p>
+        } else {
+          <PlayedChords/>
+        }
+      </div>
+    }
     <div class="score tinted" style.--sourness={wording.sourness(recent.score)}>
       <strong>
-        if recent.played.is_empty() { "–" } else { "{recent.score}" }
+        if recent.judged.is_empty() { "–" } else { "{recent.score}" }
       </strong>
       <p class="hint">
         <b>"Error score. "</b>"The root mean square error of their fifths and thirds, in units."
@@ -29,7 +36,7 @@ pub view ScorePanel() {
     <div class="retunings">
       <button
         class="primary"
-        disabled={recent.played.is_empty()}
+        disabled={recent.judged.is_empty()}
         on.click={hearing.in_turn(:favor)}
       >
         "Favor my chords"
