@@ -1,4 +1,5 @@
 import test_tabs { BrowserTab, css, open_tab, wait }
+import ./rules/notes
 import ./sound/strings { Pitch, Strings }
 
 // The numbers on the plates, from C–G round to F–C.
@@ -46,6 +47,10 @@ pub SilentStrings is Strings {
 pub fn ringing() -> Text {
   call = Strings.sustain.calls.last() else return ""
   call.args.pitches.map(pitch => pitch.hertz.to_fixed(2)).join(" ")
+}
+
+pub fn plucked() -> Text {
+  Strings.pluck.calls.map(call => notes.key_name(call.args.pitch.key)).join(" ")
 }
 
 pub fn keys_down(tab: BrowserTab) -> Int { tab.count(css(".key[aria-pressed=true]")) }

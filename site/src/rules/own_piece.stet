@@ -5,6 +5,10 @@ import ./notation { Written }
 
 pub const max_bars = 200
 
+// Each bar is rolled from the bass up, and rings for long enough to hear its beats.
+pub const roll_step = 45ms
+pub const bar_time = 1600ms
+
 pub type Refusal =
   | no_bars
   | too_many_bars

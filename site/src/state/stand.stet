@@ -3,9 +3,20 @@ import ../rules/own_piece { OwnPiece }
 
 pub var piece: OwnPiece? = none
 
+// Whether it's the one that's picked in the list of pieces.
+pub var is_picked = false
+
+// This tells even the same text, when it's used again, from the piece that's playing.
+pub var change_count = 0
+
 pub live is_in_use = @piece is not none
 pub live bars = @piece?.bars() else []
 
-pub fn use(take new_piece: OwnPiece) { @piece = new_piece }
+pub fn use(take new_piece: OwnPiece) {
+  (@piece, @is_picked) = (new_piece, true)
+  @change_count += 1
+}
 
-pub fn put_away() { @piece = none }
+pub fn set_picked(is_wanted: Bool) { @is_picked = is_wanted and @is_in_use }
+
+pub fn put_away() { (@piece, @is_picked) = (none, false) }

@@ -1,12 +1,6 @@
 /* However many bars there are, the score and its buttons stay put. */
-.bars {
-  display: flex;
-  flex-wrap: wrap;
-  gap: 3px;
-  align-content: start;
-  height: 11rem;
-  overflow-y: auto;
-}
+.bars { height: 11rem; overflow-y: auto }
+.bar-rows { display: flex; flex-wrap: wrap; gap: 3px }
 
 .bar {
   display: flex;
@@ -25,6 +19,9 @@
 .bar b { font: 0.95rem/1.35rem var(--font-heading); color: var(--ivory) }
 .bar small { font-size: 0.72rem; color: inherit }
 .position { font-size: 0.65rem; color: var(--muted-foreground) }
+
+.bar[aria-current="true"] { background: var(--tint); color: var(--ink) }
+.bar[aria-current="true"] :is(b, .position) { color: inherit }
 
 @media (min-width: 66rem) {
   .bars { height: clamp(5.1rem, 100dvh - 46rem, 16rem) }

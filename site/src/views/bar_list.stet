@@ -1,24 +1,55 @@
 // The bars of her piece, each with its own score.
+import widgets/list_keys
 import ../rules/chords
 import ../rules/own_piece { Bar }
 import ../state/bench
+import ../state/player
+import ../state/recital
 import ../state/stand
 import ./wording
 
 pub view BarList() {
-  <div class="bars" role="group" aria-label="Bars">
-    for position, bar in stand.bars key position { <BarButton position={position} bar={bar}/> }
+  var last_focused: Size = 0
+
+  // Tab stops at one bar, and the arrow keys go on from there.
+  live tab_stop = min(@last_focused, stand.bars.size - 1)
+
+  <div id="bars" class="bars">
+    <div class="bar-rows" role="group" aria-label="Bars">
+      for position, bar in stand.bars key position {
+        <BarButton
+          position={position}
+          bar={bar}
+          tabindex={if position == @tab_stop { 0 } else { -1 }}
+          on.focus={@last_focused = position}
+        />
+      }
+    </div>
   </div>
 }
 
-view BarButton(position: Size, bar: Bar) {
+fn move_focus(from: Size, event: KeyEvent) {
+  if event.ctrl or event.meta or event.alt { return }
+  move = list_keys.move_for(event.key, :row) else list_keys.move_for(event.key, :column) else return
+  event.prevent_default()
+  if list_keys.item_after(move, from, stand.bars.size, :stop, _ => true) is some(to) {
+    Window.focus("bar-{to}")
+  }
+}
+
+view BarButton(position: Size, bar: Bar, ...button) {
   live score = chords.score(bench.tuning, [bar.chord])
 
   <button
+    ...
+    id="bar-{position}"
     class="plain bar tinted"
     style.--sourness={wording.sourness(@score)}
     aria-label="Bar {position + 1}, {bar.name}"
     aria-description="Error score {@score}"
+    aria-current={recital.sounding_bar == position}
+    on.click={player.strike(bar.chord)}
+    on.keydown={move_focus(position, event)}
   >
     <span class="position">"{position + 1}"</span>
     <b>{bar.name}</b>

@@ -1,6 +1,7 @@
 // Where she writes a piece of her own.
 import ../rules/own_piece { OwnPiece, Refusal, max_bars }
 import ../state/hearing
+import ../state/recital
 import ../state/stand
 
 pub view PieceBox() {
@@ -18,7 +19,7 @@ pub view PieceBox() {
   }
 
   fn put_away() {
-    hearing.in_turn(:put_piece_away)
+    recital.put_away()
     Window.focus("use-piece")
   }
 

@@ -1,1 +1,6 @@
-.controls { display: grid; grid-template-columns: minmax(0, 1fr) auto auto; gap: 0.4rem }
+.controls {
+  display: grid;
+  grid-auto-flow: column;
+  grid-template-columns: minmax(0, 1fr);
+  gap: 0.4rem;
+}

@@ -1,30 +1,12 @@
-// Plays a piece over and over, which leaves both hands free to tune.
+// Where she picks a piece and plays it, or writes her own.
 import icons { Icon }
-import ../rules/notes { Note }
+import ../rules/notes
 import ../rules/pieces { Piece }
 import ../rules/typing
 import ../state/player
+import ../state/recital
+import ../state/stand
 import ./piece_box { PieceBox }
-
-var piece = Piece.prelude
-var tonic: Note = 0
-
-task perform {
-  run while player.is_performing
-  restart on @piece, @tonic
-
-  loop {
-    for bar in @piece.bars(@tonic) {
-      player.begin_bar(bar)
-      for voice in pieces.pattern(@piece) {
-        player.play_in_bar(bar.keys[voice])
-        await sleep(@piece.step)
-      }
-
-      await sleep(@piece.pause)
-    }
-  }
-}
 
 // A key that's let go while a list is open is never reported, so whatever may open one lifts them.
 fn lift_unless_note(event: KeyEvent) {
@@ -37,20 +19,25 @@ pub view PiecePanel() {
     <div class="controls">
       <select
         aria-label="Piece"
-        value={edit @piece}
+        value={recital.picked}
+        on.change={recital.pick(value)}
         on.pointerdown={player.lift_all()}
         on.keydown={lift_unless_note(event)}
       >
         for choice in Piece.all { <option value={choice.name}>{choice.label}</option> }
+        if stand.is_in_use { <option value="">"My piece"</option> }
       </select>
-      <select
-        aria-label="Key"
-        value={edit @tonic}
-        on.pointerdown={player.lift_all()}
-        on.keydown={lift_unless_note(event)}
-      >
-        for note in 0..12 { <option value="{note}">"in {notes.name(note)}"</option> }
-      </select>
+      if not stand.is_picked {
+        <select
+          aria-label="Key"
+          value={recital.tonic}
+          on.change={recital.set_tonic(value)}
+          on.pointerdown={player.lift_all()}
+          on.keydown={lift_unless_note(event)}
+        >
+          for note in 0..12 { <option value="{note}">"in {notes.name(note)}"</option> }
+        </select>
+      }
       <button
         class="primary icon"
         aria-label={if player.is_performing { "Stop" } else { "Play" }}

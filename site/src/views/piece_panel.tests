@@ -1,5 +1,5 @@
 import test_tabs { BrowserTab, open_tab, wait }
-import ../helpers { SilentStrings, keys_down, played }
+import ../helpers { SilentStrings, keys_down, played, plucked }
 import ../sound/strings { Strings }
 
 with test_tabs, Strings = SilentStrings {}
@@ -9,10 +9,6 @@ fn start_playing() -> BrowserTab {
   tab.set_frame_rate(2)
   tab.click("Play")
   tab
-}
-
-fn plucked() -> Text {
-  Strings.pluck.calls.map(call => notes.key_name(call.args.pitch.key)).join(" ")
 }
 
 test "the prelude plays, undisturbed by tuning, and its bars count as played" {
