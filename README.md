@@ -97,7 +97,7 @@ While a piece is in use, it stands for the chords played.
 - Pressing a bar stops whatever piece is playing, as a chord button does. Tab stops at one bar, and the arrow keys, Home and End go on from there.
 - "Use this piece" picks "My piece" in the list of pieces, at a transposition of 0, even if the text is the same. If any piece is playing, yours takes over from its first bar. Transposing starts it again too, as a change of key does.
 - Transpose takes the place of the list of keys while "My piece" is picked. Putting the piece away stops it, but lets a built-in piece play on.
-- The list follows the sounding bar, unless you've scrolled away from it.
+- The list follows the sounding bar, unless you've scrolled away from it. It comes back for the first bar.
 - The address keeps the text in use and its transposition. They come after the "#", since a server might refuse so long a query. If a link's piece can't be read, the page says so, and still opens its tuning.
 
 ## The code

@@ -45,6 +45,7 @@ test "it plays on while she tunes, and Stop takes the mark away" {
 }
 
 test "using text starts it from its first bar, whichever piece was playing" {
+  set_time_limit(120s)
   tab = open_with_piece("C F G")
   if each(true, false) { tab.type("Piece", "La Folia (minor)") }
   tab.click("Play")

@@ -1,4 +1,5 @@
 // The bars of her piece, each with its own score.
+import page
 import widgets/list_keys
 import ../rules/chords
 import ../rules/own_piece { Bar }
@@ -14,6 +15,12 @@ pub view BarList() {
   // Tab stops at one bar, and the arrow keys go on from there.
   live tab_stop = min(@last_focused, stand.bars.size - 1)
 
+  task follow_music {
+    restart on recital.sounding_bar
+
+    show_bar(recital.sounding_bar else return)
+  }
+
   <div id="bars" class="bars">
     <div class="bar-rows" role="group" aria-label="Bars">
       for position, bar in stand.bars key position {
@@ -26,6 +33,18 @@ pub view BarList() {
       }
     </div>
   </div>
+}
+
+// This scrolls just the list, since Window.scroll_into_view would pull the page from under her too.
+fn show_bar(position: Size) {
+  list = page.rect(".bars") else return
+  rows = page.rect(".bar-rows") else return
+  bar = page.rect("#bar-{position}") else return
+  has_scrolled_away = page.rect("#bar-{position - 1}") is some(last) and not last.overlaps(list)
+  is_in_view = list.y <= bar.y and bar.y + bar.height <= list.y + list.height
+  if not has_scrolled_away and not is_in_view {
+    Window.scroll("bars", 0, (bar.y - rows.y).to_int_clamped())
+  }
 }
 
 fn move_focus(from: Size, event: KeyEvent) {

@@ -1,4 +1,4 @@
-import test_tabs { css }
+import test_tabs { css, wait }
 import ../helpers { SilentStrings, beats, open_with_piece, plucked, score, use_piece }
 import ../sound/strings { Strings }
 
@@ -33,4 +33,24 @@ test "Tab stops at one bar, and the arrow keys reach the others" {
   use_piece(tab, "D")
   tab.press_in("Put it away", "tab")
   expect tab.is_focused("Bar 1, D")
+}
+
+test "the list follows the sounding bar without moving the page, unless she scrolls away" {
+  set_time_limit(120s)
+  tab = open_with_piece("F#-A#-C#-Eb-G#-Bb ".repeat(30))
+  tab.resize(1280, 800)
+  tab.click("Play")
+  tab.scroll_by(css("h1"), 0.0, 250.0)
+  wait(800ms)
+  list = tab.bounding_box(css(".bars"))
+  for _ in 0..12 {
+    wait(1600ms)
+    bar = tab.bounding_box(css(".bar[aria-current=true]"))
+    expect list.y <= bar.y and bar.y + bar.height <= list.y + list.height
+  }
+
+  expect tab.bounding_box(css(".bars")) == list
+  tab.scroll_by(css(".bars"), 0.0, -5000.0)
+  wait(4s)
+  expect tab.bounding_box(css("#bar-0")).overlaps(tab.bounding_box(css(".bars")))
 }

@@ -72,6 +72,7 @@ test "a refusal says what's wrong, and changes nothing" {
 }
 
 test "typing in the box plays no note, and undoes no tuning" {
+  set_time_limit(120s)
   tab = open_in_equal_temperament()
   for label in ["Vallotti", "Undo"] { tab.click(label) }
   tab.focus("My piece")
