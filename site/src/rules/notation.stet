@@ -59,3 +59,19 @@ pub fn Written.chord(self) -> Chord {
     :listed(bass, upper, _) => Chord.over(spelling.note(bass), [bass] + upper)
   }
 }
+
+// Once it has moved, it has the table's names.
+pub fn Written.transposed(self, semitones: Int) -> Written {
+  if semitones == 0 { return self }
+  match self {
+    :symbol(root, suffix, bass) =>
+      :symbol(raised(root, semitones), suffix, bass.map(it => raised(it, semitones)))
+    :listed(bass, upper, joiner) =>
+      :listed(raised(bass, semitones), upper.map(it => raised(it, semitones)), joiner)
+  }
+}
+
+// A semitone is seven fifths, less some octaves.
+fn raised(spelled: Spelling, semitones: Int) -> Spelling {
+  spelling.at_table((spelled + 7 * semitones).floor_mod(12))
+}

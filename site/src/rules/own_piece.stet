@@ -2,6 +2,7 @@
 import unicode
 import ./chords { Chord }
 import ./notation { Written }
+import ./notes { KeyNumber }
 
 pub const max_bars = 200
 
@@ -15,7 +16,14 @@ pub type Refusal =
   | unreadable(word: Text, bar: Int)
   | no_interval(word: Text, bar: Int)
 
-pub type OwnPiece { pub readonly text: Text, written: List<Written> }
+// This is in semitones.
+pub type Transposition = Int where -6 <= it <= 6
+
+pub type OwnPiece {
+  pub readonly text: Text,
+  written: List<Written>,
+  pub transposition: Transposition = 0,
+}
   claim 1 <= @written.size <= max_bars
 
 pub data Bar { name: Text, chord: Chord }
@@ -35,5 +43,10 @@ pub fn OwnPiece.parse(text: Str) -> OwnPiece {
 }
 
 pub fn OwnPiece.bars(self) -> List<Bar> {
-  @written.map(bar => Bar { name: bar.name(), chord: bar.chord() })
+  @written.map(bar => {
+    // Every key moves by the same distance, so the piece keeps its shape.
+    keys = bar.chord().keys.map(key => KeyNumber(key + @transposition))
+    shown = bar.transposed(@transposition)
+    Bar { name: shown.name(), chord: Chord { ..shown.chord(), keys } }
+  })
 }

@@ -23,3 +23,25 @@ test "a jumble is either refused or has something to score in every bar" (draws:
   piece = OwnPiece.parse(text) catch _ { return }
   expect piece.bars().all(bar => not bar.chord.intervals().is_empty())
 }
+
+fn transposed(text: Str, semitones: Transposition) -> List<Bar> {
+  var piece = OwnPiece.parse(text)
+  piece.transposition = semitones
+  piece.bars()
+}
+
+test "transposed bars have the table's names, and a symbol is still spelled from its root" {
+  bars = transposed("G/B Abm7b5 G-B-E Db", -1)
+  expect bars.map(bar => bar.name) == ["F♯/B♭", "Gm7b5", "F♯-B♭-E♭", "C"]
+  expect bars.map(bar => bar.chord.keys.map(key => bar.chord.key_name(key)).join(" "))
+    == ["A♯3 C♯4 F♯4", "G3 B♭3 D♭4 F4", "F♯3 B♭3 E♭4", "C3 E3 G3"]
+}
+
+test "transposing moves every key alike, and each bar's name still says what it sounds" {
+  text = "C Cb B#maj7/B Bmaj7 Fbdim7/E# C-B-G B-Bb-D-E#-G-A"
+  semitones = each(-6..=6)
+  for at, bar in transposed(text, semitones) {
+    expect bar.chord.keys == transposed(text, 0)[at].chord.keys.map(key => key + semitones)
+    expect transposed(bar.name, 0)[0].chord.notes() == bar.chord.notes()
+  }
+}

@@ -3,7 +3,7 @@
 import ../rules/chords { Chord }
 import ../rules/legato { Event, Finger, Queue }
 import ../rules/notes { KeyNumber }
-import ../rules/own_piece { OwnPiece }
+import ../rules/own_piece { OwnPiece, Transposition }
 import ./recent
 import ./stand
 import ./tuner
@@ -18,6 +18,7 @@ pub type Step =
   | favor
   | round
   | use_piece(OwnPiece)
+  | transpose(Transposition)
   | put_piece_away
 
 var queue = Queue<Step>()
@@ -83,6 +84,7 @@ fn take_step(step: Step) {
     :favor => tuner.favor_chords()
     :round => tuner.round_table()
     :use_piece(piece) => stand.use(piece)
+    :transpose(semitones) => stand.transpose(semitones)
     :put_piece_away => stand.put_away()
   }
 }

@@ -1,5 +1,5 @@
 // The music stand, which has her own piece while it's in use.
-import ../rules/own_piece { OwnPiece }
+import ../rules/own_piece { OwnPiece, Transposition }
 
 pub var piece: OwnPiece? = none
 
@@ -10,10 +10,16 @@ pub var is_picked = false
 pub var change_count = 0
 
 pub live is_in_use = @piece is not none
+pub live transposition: Transposition = @piece?.transposition else 0
 pub live bars = @piece?.bars() else []
 
 pub fn use(take new_piece: OwnPiece) {
   (@piece, @is_picked) = (new_piece, true)
+  @change_count += 1
+}
+
+pub fn transpose(semitones: Transposition) {
+  if edit @piece is some(in_use) { in_use.transposition = semitones }
   @change_count += 1
 }
 

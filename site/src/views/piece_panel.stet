@@ -3,10 +3,12 @@ import icons { Icon }
 import ../rules/notes
 import ../rules/pieces { Piece }
 import ../rules/typing
+import ../state/hearing
 import ../state/player
 import ../state/recital
 import ../state/stand
 import ./piece_box { PieceBox }
+import ./wording
 
 // A key that's let go while a list is open is never reported, so whatever may open one lifts them.
 fn lift_unless_note(event: KeyEvent) {
@@ -27,7 +29,19 @@ pub view PiecePanel() {
         for choice in Piece.all { <option value={choice.name}>{choice.label}</option> }
         if stand.is_in_use { <option value="">"My piece"</option> }
       </select>
-      if not stand.is_picked {
+      if stand.is_picked {
+        <label class="transpose">
+          "Transpose"
+          <select
+            value={stand.transposition}
+            on.change={hearing.in_turn(:transpose(value))}
+            on.pointerdown={player.lift_all()}
+            on.keydown={lift_unless_note(event)}
+          >
+            for steps in -6..=6 { <option value="{steps}">{wording.signed(steps)}</option> }
+          </select>
+        </label>
+      } else {
         <select
           aria-label="Key"
           value={recital.tonic}

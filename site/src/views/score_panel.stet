@@ -11,7 +11,10 @@ import ./wording
 pub view ScorePanel() {
   <section class="panel">
     if stand.is_in_use {
-      <h2>"Your piece, in {stand.bars.size.with_noun("bar", "bars")}"</h2>
+      <h2>
+        "Your piece, in {stand.bars.size.with_noun("bar", "bars")}"
+        if stand.transposition != 0 { ", moved by {wording.signed(stand.transposition)}" }
+      </h2>
       <BarList/>
     } else {
       <h2>"What you’ve played"</h2>
