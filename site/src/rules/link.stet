@@ -1,8 +1,25 @@
-// A tuning as text for an address. It has the twelve offsets, and then the number of each locked
-// interval, with dots between them.
+// A tuning and a piece as an address.
 import ./intervals { Offsets }
+import ./own_piece { OwnPiece, Transposition }
 import ./tuning { Tuning }
 
+// The piece is in the fragment, since a server may refuse so long a query. Its transposition comes
+// last, so a link that's been cut short can't pass for a shorter piece.
+pub fn address_of(tuning: Tuning, piece: OwnPiece?) -> Href {
+  in_use = piece else return "?tuning={write(tuning)}"
+  "?tuning={write(tuning)}#piece={in_use.text}&transpose={in_use.transposition}"
+}
+
+pub fn mentions_piece(fragment: Str) -> Bool { fragment.starts_with("piece=") }
+
+pub fn parse_piece(fragment: Str) -> OwnPiece? {
+  (text, semitones) = (try fragment.strip_prefix("piece=")).cut_text("&transpose=")
+  var piece = OwnPiece.parse(text) catch _ { return none }
+  piece.transposition = try Transposition.of(try semitones?.to_int())
+  piece
+}
+
+// The twelve offsets, and then the number of each locked interval, with dots between them.
 pub fn write(tuning: Tuning) -> Text {
   locked = tuning.locks.filter_map(lock => intervals.all.find(lock.interval))
   (tuning.offsets.map(offset => "{offset}") + locked.map(number => "{number}")).join(".")

@@ -1,6 +1,9 @@
 import random
 import test_tabs { BrowserTab, css, open_tab, wait }
-import ../helpers { SilentStrings, equal, meantone, open_in_equal_temperament, plates }
+import ../helpers {
+  SilentStrings, bars, equal, meantone, open_in_equal_temperament, open_with_piece, plates, score,
+  use_piece,
+}
 import ../sound/strings { Strings }
 
 with test_tabs, Strings = SilentStrings {}
@@ -36,9 +39,82 @@ test "a run of arrow keys survives a reload that comes straight after it" {
   expect plates(tab) == "+90 −210" + " −60".repeat(10)
 }
 
-type Step = push_note | lock | undo | pause | reload | open_link
+test "a reload or a friend gets the text in use, its transposition, its bars and its score" {
+  tab = open_with_piece("Ab Db Eb7 Ab")
+  tab.type("Transpose", "+4")
+  tab.type("My piece", "not used")
+  tab.click("Copy a link to this tuning")
+  query = (tab.copied() else "").cut('?').1 else ""
+  opened = if each(true, false) { open_tab("/?{query}", browser: "friend") } else { tab }
+  opened.reload()
+  expect opened.value("My piece") == "Ab Db Eb7 Ab" and opened.value("Transpose") == "4"
+  expect bars(opened) == "C 134 F 134 G7 142 C 134" and score(opened) == "137"
+  opened.type("Transpose", "0")
+  expect bars(opened).starts_with("A♭ 968")
+}
 
-fn shown(tab: BrowserTab) -> (Text, Int) { (plates(tab), tab.count(css(".padlock"))) }
+test "every sign that she can write comes back from the address" {
+  set_time_limit(120s)
+  text = " C+ F#/A♯ |\n\tB♭°7  " + "F♯·A♯·C♯·E♭·G♯·B♭ ".repeat(197)
+  tab = open_with_piece(text)
+  tab.type("Transpose", "−6")
+  before = bars(tab)
+  tab.reload()
+  expect tab.value("My piece") == text and bars(tab) == before
+}
+
+test "a piece that's put away leaves the address" {
+  tab = open_with_piece("C")
+  tab.click("Put it away")
+  expect not tab.address().has('#')
+  tab.reload()
+  expect bars(tab) == ""
+}
+
+test "on a phone, a new address moves neither the page nor the focus" {
+  tab = open_with_piece("C")
+  tab.resize(390, 700)
+  tab.focus("Transpose")
+  before = tab.bounding_box("Transpose")
+  tab.press("down")
+  expect tab.address().ends_with("&transpose=1") and tab.is_focused("Transpose")
+  expect tab.bounding_box("Transpose") == before
+}
+
+const equal_link = "/?tuning=0.0.0.0.0.0.0.0.0.0.0.0"
+
+test "an old link opens with no piece and no complaint" {
+  tab = open_tab(equal_link + each("", "#top"))
+  expect plates(tab) == equal and score(tab) == "–" and tab.count(css(".toast")) == 0
+}
+
+test "a link whose piece can't be read says so, and still opens its tuning" {
+  set_time_limit(120s)
+  piece = each("C%20H7&transpose=0", "C%20G", "C&transpose=7", "C%E2%9&transpose=0", "")
+  tab = open_tab("{equal_link}#piece={piece}")
+  expect plates(tab) == equal and bars(tab) == ""
+  expect tab.is_visible("That link’s piece couldn’t be read.")
+}
+
+test "a link whose tuning can't be read still opens its piece" {
+  tab = open_tab("/?tuning=0#piece=Am&transpose=0")
+  expect bars(tab) == "Am 134" and tab.has_text(css(".toast"), "tuning couldn’t be read")
+}
+
+test "a link that differs only in its piece opens as it's written" {
+  tab = open_tab("{equal_link}#piece=C&transpose=0")
+  tab.click("Vallotti")
+  (fragment, listed) = each(("piece=Am&transpose=2", "Bm 369"), ("", ""))
+  tab.visit("{equal_link}#{fragment}")
+  wait(400ms)
+  expect plates(tab) == equal and bars(tab) == listed
+}
+
+type Step = push_note | lock | undo | pause | reload | open_link | use_piece | transpose | put_away
+
+fn shown(tab: BrowserTab) -> (Text, Int, Text) {
+  (plates(tab), tab.count(css(".padlock")), bars(tab))
+}
 
 // A session is too slow to generate by the hundred, so this draws a few long ones.
 test "a reload at any moment loses nothing, and the address soon catches up" {
@@ -46,12 +122,15 @@ test "a reload at any moment loses nothing, and the address soon catches up" {
   var rng = random.new(each(1, 2, 3, 4))
   tab = open_tab("/")
   tab.set_frame_rate(1)
-  for turn in 0..24 {
+  for turn in 0..36 {
     before = shown(tab)
     match Step.all[rng.below(Step.all.size)] {
       :push_note => tab.press_in("Pitch of G", "right")
       :lock => tab.click("Lock the plate G–D")
       :undo => tab.press("ctrl+z")
+      :use_piece => use_piece(tab, "Ab ".repeat(turn % 3 + 1))
+      :transpose => if tab.is_visible("Transpose") { tab.type("Transpose", "+{turn % 6 + 1}") }
+      :put_away => if tab.is_enabled("Put it away") { tab.click("Put it away") }
       :pause => wait(200ms)
       :reload => {
         tab.reload()
@@ -60,7 +139,7 @@ test "a reload at any moment loses nothing, and the address soon catches up" {
       :open_link => {
         // Each link has its own pitch, since going to the same address again is a reload.
         tab.visit("/?tuning={List.filled(12, "{turn}").join(".")}")
-        expect shown(tab) == (equal, 0)
+        expect shown(tab) == (equal, 0, "")
       }
     }
   }

@@ -1,10 +1,11 @@
 // The music stand, which has her own piece while it's in use.
 import ../rules/own_piece { OwnPiece, Transposition }
+import ./address
 
-pub var piece: OwnPiece? = none
+pub var piece: OwnPiece? = address.linked_piece()
 
 // Whether it's the one that's picked in the list of pieces.
-pub var is_picked = false
+pub var is_picked = @piece is not none
 
 // This tells even the same text, when it's used again, from the piece that's playing.
 pub var change_count = 0

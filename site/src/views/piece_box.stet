@@ -5,7 +5,7 @@ import ../state/recital
 import ../state/stand
 
 pub view PieceBox() {
-  var text = ""
+  var text: Text = stand.piece?.text else ""
   var refusal: Refusal? = none
 
   fn use_text() {
