@@ -35,6 +35,19 @@ pub fn approach(tuning: Tuning, temperament: Temperament) -> Tuning {
   settle(tuning, Goal { heard: [], fifths: temperaments.adjustments(temperament) })
 }
 
+pub data Offer { key temperament: Temperament, score: Int, is_lowest: Bool }
+
+// The score that each historical tuning would give. With no chords, there's nothing to compare.
+pub fn compare(tuning: Tuning, played: [Chord]) -> List<Offer> {
+  if played.is_empty() { return [] }
+  scores = Temperament.all.map(temperament => score(approach(tuning, temperament), played))
+  List.filled_by(scores.size, at => Offer {
+    temperament: Temperament.all[at],
+    score: scores[at],
+    is_lowest: scores.all(other => scores[at] <= other),
+  })
+}
+
 type Goal { heard: List<Interval>, fifths: [Int; 12] }
 
 // The intervals that were heard come first. A tie goes to the tuning that's nearer the goal's

@@ -11,6 +11,8 @@ pub var is_asking = false
 live rounded = retune.approach(bench.tuning, :equal)
 pub live score_if_rounded = chords.score(@rounded, recent.judged)
 
+pub live offers = retune.compare(bench.tuning, recent.judged)
+
 pub fn favor_chords() {
   before = copy recent.score
   bench.favor(recent.judged)

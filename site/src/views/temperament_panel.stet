@@ -3,6 +3,7 @@ import ../rules/intervals { fifth }
 import ../rules/temperaments { Temperament }
 import ../rules/wolf
 import ../state/bench
+import ../state/tuner
 import ./wording
 
 pub view WolfReport() {
@@ -22,19 +23,12 @@ pub view WolfReport() {
 
 pub view TemperamentPanel() {
   <section class="panel">
-    <h2>"Start from history"</h2>
+    <h2>
+      "Start from history"
+      if not tuner.offers.is_empty() { <small class="hint">"Score (★ lowest)"</small> }
+    </h2>
     <div class="choices">
-      for choice in Temperament.all {
-        <button
-          class="plain"
-          aria-label={choice.label}
-          aria-pressed={bench.temperament == choice}
-          on.click={bench.choose(choice)}
-        >
-          {choice.label}
-          <small>{choice.date}</small>
-        </button>
-      }
+      for choice in Temperament.all { <Choice choice={choice}/> }
     </div>
     <p class="hint story">
       if bench.temperament is some(known) {
@@ -44,4 +38,30 @@ pub view TemperamentPanel() {
       }
     </p>
   </section>
+}
+
+view Choice(choice: Temperament) {
+  live offer = tuner.offers.first_where(it => it.temperament == choice)
+
+  <button
+    class="plain"
+    aria-label={choice.label}
+    aria-description={@offer.map(
+      it => "Error score {it.score}{if it.is_lowest { ", the lowest" } else { "" }}"
+    )}
+    aria-pressed={bench.temperament == choice}
+    on.click={bench.choose(choice)}
+  >
+    <span class="name">{choice.label}</span>
+    <small>{choice.date}</small>
+    if @offer is some(offer) {
+      <b
+        class="figure tinted"
+        class.lowest={offer.is_lowest}
+        style.--sourness={wording.sourness(offer.score)}
+      >
+        "{offer.score}"
+      </b>
+    }
+  </button>
 }
