@@ -5,7 +5,7 @@
 // moving one unit, no tuning at all is better (Murota, Discrete Convex Analysis, chapter 7).
 import ./chords { Chord, score, squared_error }
 import ./intervals { Interval, fifth }
-import ./notes
+import ./notes { Note }
 import ./temperaments { Temperament }
 import ./tuning { Distance, Party, Tuning, party_where }
 
@@ -22,17 +22,14 @@ pub fn favor(tuning: Tuning, played: [Chord]) -> Tuning {
   claim score(result, played) <= score(tuning, played)
   claim result.locks == tuning.locks
 
-  settle(tuning, Goal {
-    heard: chords.intervals_in(played),
-    fifths: temperaments.adjustments(:equal),
-  })
+  settle(tuning, Goal(chords.intervals_in(played), temperaments.adjustments(:equal)))
 }
 
 // Gets as near to a temperament as the locks allow.
 pub fn approach(tuning: Tuning, temperament: Temperament) -> Tuning {
   claim result.locks == tuning.locks
 
-  settle(tuning, Goal { heard: [], fifths: temperaments.adjustments(temperament) })
+  settle(tuning, Goal([], temperaments.adjustments(temperament)))
 }
 
 pub data Offer { key temperament: Temperament, score: Int, is_lowest: Bool }
@@ -48,7 +45,36 @@ pub fn compare(tuning: Tuning, played: [Chord]) -> List<Offer> {
   })
 }
 
-type Goal { heard: List<Interval>, fifths: [Int; 12] }
+// The terms are the first two parts of the cost again, in a form that's quick to try a move on.
+type Goal {
+  heard: List<Interval>,
+  fifths: [Int; 12],
+  heard_terms: List<Term>,
+  fifth_terms: List<Term>,
+}
+
+// An interval's share of the cost. It's nothing when the top's offset is `rise` above the root's.
+data Term { root: Note, top: Note, rise: Int, weight: Int }
+
+fn Term.of(interval: Interval, wanted_error: Int, weight: Int) -> Term {
+  Term {
+    root: interval.root,
+    top: interval.top(),
+    rise: wanted_error - interval.kind.equal_error,
+    weight,
+  }
+}
+
+fn Goal.new(heard: [Interval], fifths: [Int; 12]) -> Goal {
+  heard_terms =
+    intervals.all.map(interval => Term.of(interval, 0, heard.count(it => it == interval)))
+  Goal {
+    heard,
+    fifths,
+    heard_terms: heard_terms.filter(term => term.weight > 0),
+    fifth_terms: List.filled_by(12, root => Term.of(fifth(root), fifths[root], 1)),
+  }
+}
 
 // The intervals that were heard come first. A tie goes to the tuning that's nearer the goal's
 // fifths, and then to the one that's nearer concert pitch.
@@ -62,6 +88,25 @@ fn Goal.cost(self, tuning: Tuning) -> Cost {
   }
 
   (squared_error(tuning, @heard), distance, tuning.offsets[notes.note_a].abs())
+}
+
+// Nearly every party would go uphill either way, and this tells so without moving it.
+fn Goal.is_stuck(self, tuning: Tuning, party: Party, step: Distance) -> Bool {
+  for_heard = least_change(@heard_terms, tuning, party, step)
+  for_heard > 0 or (for_heard == 0 and least_change(@fifth_terms, tuning, party, step) > 0)
+}
+
+// What a step up or down would add to the terms, whichever is less.
+fn least_change(terms: [Term], tuning: Tuning, party: Party, step: Distance) -> Int {
+  var pull = 0, stiffness = 0
+  for term in terms {
+    if party[term.root] == party[term.top] { continue }
+    miss = tuning.offsets[term.top] - tuning.offsets[term.root] - term.rise
+    pull += term.weight * (if party[term.top] { miss } else { -miss })
+    stiffness += term.weight
+  }
+
+  step * (step * stiffness - 2 * pull.abs())
 }
 
 fn settle(start: Tuning, goal: Goal) -> Tuning {
@@ -83,6 +128,7 @@ fn Search.descend(edit self, parties: [Party], step: Distance) {
   loop {
     cost_before = @cost
     for party in parties {
+      if not @best.can_move_alone(party) or @goal.is_stuck(@best, party, step) { continue }
       while @try_move(party, step) or @try_move(party, -step) {}
     }
 

@@ -1,5 +1,4 @@
 import ./chords { Quality }
-import ./notes { Note }
 import ./temperaments { recognize }
 import ./wolf
 import ./moves
@@ -57,6 +56,25 @@ test "the best cost is found from any start" (
   played = shapes.map(((root, quality)) => Chord.on(root, quality))
   heard = chords.intervals_in(played)
   expect squared_error(favor(tuning, played), heard) == squared_error(favor(other, played), heard)
+}
+
+test "the search skips a party only if moving it either way would raise the cost" (
+  nudges: [(Note, Distance); 4],
+  shapes: List<(Note, Quality)>,
+  temperament: Temperament,
+  party: Party,
+) {
+  var tuning = temperament.tuning()
+  for (note, distance) in nudges { moves.nudge(edit tuning, note, distance) }
+  heard = chords.intervals_in(shapes.map(((root, quality)) => Chord.on(root, quality)))
+  goal = Goal(heard, temperaments.adjustments(temperament))
+  step = each(1, 32, 256)
+  if goal.is_stuck(tuning, party, step) {
+    for distance in [step, -step] {
+      var moved = copy tuning
+      if moved.shift(party, distance) { expect goal.cost(moved) > goal.cost(tuning) }
+    }
+  }
 }
 
 // With most of the circle locked, there are few enough tunings to try them all.

@@ -53,9 +53,7 @@ pub fn toggle_lock(interval: Interval) { @work.toggle_lock(interval) }
 pub fn nudge(note: Note, distance: Int) { @work.nudge(note, distance) }
 
 pub fn make_pure(interval: Interval, name: Str) {
-  if not @work.make_pure(interval) {
-    toasts.show("{name} can’t be made pure. {why_refused}")
-  }
+  if not @work.make_pure(interval) { toasts.show("{name} can’t be made pure. {why_refused}") }
 }
 
 pub fn shoo_wolf(direction: Int) {

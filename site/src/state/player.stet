@@ -127,7 +127,9 @@ action ring(chord: Chord, why: Reason) {
   @held = no_keys
 }
 
-fn is_holding_chord() -> Bool { @is_hold_on and @reason == :chosen and not @held.keys.is_empty() }
+fn is_holding_chord() -> Bool {
+  @is_hold_on and @reason == :chosen and not @held.keys.is_empty()
+}
 
 fn is_busy() -> Bool {
   @is_performing or not @fingers.is_empty() or is_holding_chord()
