@@ -32,17 +32,16 @@ pub fn approach(tuning: Tuning, temperament: Temperament) -> Tuning {
   settle(tuning, Goal([], temperaments.adjustments(temperament)))
 }
 
-pub data Offer { key temperament: Temperament, score: Int, is_lowest: Bool }
+// Where picking each historical tuning would lead.
+pub fn approach_all(tuning: Tuning) -> List<Tuning> {
+  Temperament.all.map(temperament => approach(tuning, temperament))
+}
 
-// The score that each historical tuning would give. With no chords, there's nothing to compare.
-pub fn compare(tuning: Tuning, played: [Chord]) -> List<Offer> {
-  if played.is_empty() { return [] }
-  scores = Temperament.all.map(temperament => score(approach(tuning, temperament), played))
-  List.filled_by(scores.size, at => Offer {
-    temperament: Temperament.all[at],
-    score: scores[at],
-    is_lowest: scores.all(other => scores[at] <= other),
-  })
+pub data Figure { score: Int, is_lowest: Bool }
+
+pub fn compare(tunings: [Tuning], played: [Chord]) -> List<Figure> {
+  scores = tunings.map(tuning => score(tuning, played))
+  scores.map(one => Figure { score: one, is_lowest: scores.all(other => one <= other) })
 }
 
 // The terms are the first two parts of the cost again, in a form that's quick to try a move on.

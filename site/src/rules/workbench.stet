@@ -41,6 +41,15 @@ pub fn Workbench.new(tuning: Tuning) -> Workbench { Workbench { tuning } }
 
 pub fn Workbench.wolf_seat(self) -> Note? { wolf.seat(@tuning, preferred: @seat_given_to_wolf) }
 
+// The tuning without any drag that's under way. A temperament is approached from here, so the
+// searches for the scores beside them needn't be made again at each move of the pointer.
+pub fn Workbench.resting_tuning(self) -> Tuning {
+  claim result.locks == @tuning.locks
+  claim if @drag is none { result == @tuning }
+
+  @drag?.before.tuning else @tuning
+}
+
 pub fn Workbench.can_undo(self) -> Bool { @history.can_undo() }
 
 pub fn Workbench.can_redo(self) -> Bool { @history.can_redo() }
@@ -82,9 +91,9 @@ fn Workbench.restore(edit self, step: Setting) {
 }
 
 pub fn Workbench.choose(edit self, wanted: Temperament) {
-  claim @tuning == retune.approach(old @tuning, wanted)
+  claim @tuning == retune.approach((old self).resting_tuning(), wanted)
 
-  @commit(retune.approach(@tuning, wanted))
+  @commit(retune.approach(@resting_tuning(), wanted))
 }
 
 pub fn Workbench.favor(edit self, played: [Chord]) {
@@ -95,12 +104,12 @@ pub fn Workbench.favor(edit self, played: [Chord]) {
 
 // Makes every key as equal as the locks allow, unless that would be worse for her chords.
 pub fn Workbench.round(edit self, played: [Chord]) -> Bool {
-  spec wanted = retune.approach(old @tuning, :equal)
+  spec wanted = retune.approach((old self).resting_tuning(), :equal)
   claim score(@tuning, played) <= score(old @tuning, played)
   claim result == (score(wanted, played) <= score(old @tuning, played))
   claim @tuning == if result { wanted } else { old @tuning }
 
-  rounded = retune.approach(@tuning, :equal)
+  rounded = retune.approach(@resting_tuning(), :equal)
   if score(rounded, played) > score(@tuning, played) { return false }
   @commit(rounded)
   true

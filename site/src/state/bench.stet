@@ -12,6 +12,7 @@ const why_refused = "A locked interval would move, or a note would go too far."
 var work = Workbench(address.opening_tuning())
 
 pub live tuning = @work.tuning
+pub live resting_tuning = @work.resting_tuning()
 pub live drag = @work.drag
 pub live wolf_seat = @work.wolf_seat()
 pub live temperament = temperaments.recognize(@tuning)

@@ -8,10 +8,17 @@ import ./recent
 // Whether she's being asked to accept a worse score, for the sake of equal keys.
 pub var is_asking = false
 
-live rounded = retune.approach(bench.tuning, :equal)
+live rounded = retune.approach(bench.resting_tuning, :equal)
 pub live score_if_rounded = chords.score(@rounded, recent.judged)
 
-pub live offers = retune.compare(bench.tuning, recent.judged)
+// These are in the order of `Temperament.all`.
+live historical = retune.approach_all(bench.resting_tuning)
+
+pub live figures = if recent.judged.is_empty() {
+  []
+} else {
+  retune.compare(@historical, recent.judged)
+}
 
 pub fn favor_chords() {
   before = copy recent.score

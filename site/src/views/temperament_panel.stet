@@ -1,4 +1,4 @@
-// Says where the wolf is, and offers the historical tunings.
+// Says where the wolf is, and figures the historical tunings.
 import ../rules/intervals { fifth }
 import ../rules/temperaments { Temperament }
 import ../rules/wolf
@@ -25,7 +25,7 @@ pub view TemperamentPanel() {
   <section class="panel">
     <h2>
       "Start from history"
-      if not tuner.offers.is_empty() { <small class="hint">"Score (★ lowest)"</small> }
+      if not tuner.figures.is_empty() { <small class="hint">"Score (★ lowest)"</small> }
     </h2>
     <div class="choices">
       for choice in Temperament.all { <Choice choice={choice}/> }
@@ -41,12 +41,12 @@ pub view TemperamentPanel() {
 }
 
 view Choice(choice: Temperament) {
-  live offer = tuner.offers.first_where(it => it.temperament == choice)
+  live figure = tuner.figures.get(Int(choice))
 
   <button
     class="plain"
     aria-label={choice.label}
-    aria-description={@offer.map(
+    aria-description={@figure.map(
       it => "Error score {it.score}{if it.is_lowest { ", the lowest" } else { "" }}"
     )}
     aria-pressed={bench.temperament == choice}
@@ -54,13 +54,13 @@ view Choice(choice: Temperament) {
   >
     <span class="name">{choice.label}</span>
     <small>{choice.date}</small>
-    if @offer is some(offer) {
+    if @figure is some(figure) {
       <b
         class="figure tinted"
-        class.lowest={offer.is_lowest}
-        style.--sourness={wording.sourness(offer.score)}
+        class.lowest={figure.is_lowest}
+        style.--sourness={wording.sourness(figure.score)}
       >
-        "{offer.score}"
+        "{figure.score}"
       </b>
     }
   </button>

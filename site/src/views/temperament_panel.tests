@@ -1,5 +1,6 @@
 import test_tabs { BrowserTab, css, open_tab }
-import ../helpers { SilentStrings, open_with_piece, prelude, score, wolf_report }
+import ../rules/temperaments { Temperament }
+import ../helpers { SilentStrings, open_with_piece, prelude, pull, score, wolf_report }
 import ../sound/strings { Strings }
 
 with test_tabs, Strings = SilentStrings {}
@@ -58,4 +59,18 @@ test "the figures go by every bar of her piece, as it's transposed" {
   expect figures(tab) == "353 939 676 491 496 511 382" and marked(tab) == ["Pythagorean"]
   tab.click("Put it away")
   expect figures(tab) == ""
+}
+
+test "with a lock, each figure is the score that picking gives, even in the middle of a drag" {
+  set_time_limit(120s)
+  tab = open_with_piece("E B F#m Ab")
+  for label in ["The major thirds", css(".ledger [aria-label='Lock C–E']")] { tab.click(label) }
+  is_dragging = each(false, true)
+  for at, temperament in Temperament.all {
+    if is_dragging { pull(tab, 180.0, 188.0) }
+    figure = tab.texts(css(".figure"))[at]
+    tab.press_in(temperament.label, "enter")
+    if is_dragging { tab.pointer_up() }
+    expect score(tab) == figure
+  }
 }
