@@ -7,6 +7,7 @@ import ./state/bench
 import ./state/hearing
 import ./state/player
 import ./state/recent
+import ./state/stand
 import ./state/tuner
 import ./views/beats_panel { BeatsPanel }
 import ./views/chord_pads { ChordPads }
@@ -31,8 +32,8 @@ claim never uses Workbench.new except [bench.work]
 claim never uses Workbench.toggle_lock except [table.Plate, interval_buttons.LockButton]
 
 // A retuning is judged by the chords that the page lists, which are her piece's if it's in use.
-claim before bench.favor(played) { played == recent.judged }
-claim before bench.round(played) { played == recent.judged }
+claim before bench.favor(played) { played == recent.chords_to_judge() }
+claim before bench.round(played) { played == recent.chords_to_judge() }
 claim never uses Workbench.favor except [bench.favor]
 claim never uses Workbench.round except [bench.round]
 
@@ -40,6 +41,11 @@ claim never uses Workbench.round except [bench.round]
 claim never uses recent.grow except [hearing.catch_up]
 claim never uses bench.favor except [hearing.catch_up]
 claim never uses bench.round except [hearing.catch_up]
+
+// Nor does her piece come, move or go out of turn.
+claim never uses stand.use except [hearing.catch_up]
+claim never uses stand.transpose except [hearing.catch_up]
+claim never uses stand.put_away except [hearing.catch_up]
 
 // `choose` pays no heed to the score, so she has to pick a temperament, or press "Round it anyway".
 claim never uses Workbench.choose except [TemperamentPanel, rounding_question.RoundAnyway]

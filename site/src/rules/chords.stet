@@ -42,10 +42,19 @@ pub fn Chord.on(root: Note, quality: Quality) -> Chord {
 
 // The bass is in the octave below middle C, and each other note is within an octave above it.
 pub fn Chord.over(bass: Note, take spellings: List<Spelling>) -> Chord {
+  claim result.keys[0] == notes.tenor_key(bass)
+  claim every key in result.keys { result.keys[0] <= key < result.keys[0] + 12 }
+  claim every note: Note {
+    result.has(note) == (note == bass or spellings.any(it => spelling.note(it) == note))
+  }
+
   lowest = notes.tenor_key(bass)
-  var keys: List<KeyNumber> = [lowest]
-  for key in lowest + 1..lowest + 12 {
-    if spellings.any(it => spelling.note(it) == notes.of_key(key)) { keys.push(key) }
+  upper = List.filled_by(11, step => KeyNumber(lowest + 1 + step))
+  keys = [lowest] + upper.filter(key => spellings.any(it => spelling.note(it) == notes.of_key(key)))
+
+  // Each other note has a key in that octave.
+  prove every note: Note {
+    note == bass or notes.of_key(upper[(7 * (note - bass)).floor_mod(12) - 1]) == note
   }
 
   Chord { keys, spellings }

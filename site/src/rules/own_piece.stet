@@ -29,6 +29,8 @@ pub type OwnPiece {
 pub data Bar { name: Text, chord: Chord }
 
 pub fn OwnPiece.parse(text: Str) -> OwnPiece {
+  claim if succeeds { result.text == text and result.transposition == 0 }
+
   spaced = text.replace("|", " ")
   var written = List<Written>()
   for word in unicode.words(spaced) {
@@ -43,6 +45,12 @@ pub fn OwnPiece.parse(text: Str) -> OwnPiece {
 }
 
 pub fn OwnPiece.bars(self) -> List<Bar> {
+  // No bar is left out, and transposing moves each of its keys by just that many semitones.
+  claim result.size == @written.size
+  claim every at in 0..result.size {
+    result[at].chord.keys == @written[at].chord().keys.map(key => key + @transposition)
+  }
+
   @written.map(bar => {
     // Every key moves by the same distance, so the piece keeps its shape.
     keys = bar.chord().keys.map(key => KeyNumber(key + @transposition))

@@ -34,12 +34,21 @@ pub fn approach(tuning: Tuning, temperament: Temperament) -> Tuning {
 
 // Where picking each historical tuning would lead.
 pub fn approach_all(tuning: Tuning) -> List<Tuning> {
+  claim result.size == Temperament.all.size
+  claim every wanted: Temperament { result[Int(wanted)] == approach(tuning, wanted) }
+
   Temperament.all.map(temperament => approach(tuning, temperament))
 }
 
 pub data Figure { score: Int, is_lowest: Bool }
 
 pub fn compare(tunings: [Tuning], played: [Chord]) -> List<Figure> {
+  claim result.size == tunings.size
+  claim every at in 0..result.size {
+    result[at].score == score(tunings[at], played)
+      and result[at].is_lowest == every other in result { result[at].score <= other.score }
+  }
+
   scores = tunings.map(tuning => score(tuning, played))
   scores.map(one => Figure { score: one, is_lowest: scores.all(other => one <= other) })
 }

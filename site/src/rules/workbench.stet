@@ -93,6 +93,11 @@ fn Workbench.restore(edit self, step: Setting) {
 pub fn Workbench.choose(edit self, wanted: Temperament) {
   claim @tuning == retune.approach((old self).resting_tuning(), wanted)
 
+  // It's the very tuning whose score was shown beside the one that she picked.
+  claim if retune.approach_all((old self).resting_tuning()) returns compared {
+    @tuning == compared[Int(wanted)]
+  }
+
   @commit(retune.approach(@resting_tuning(), wanted))
 }
 

@@ -4,6 +4,7 @@ import ../rules/chords { Chord }
 import ../rules/legato { Event, Finger, Queue }
 import ../rules/notes { KeyNumber }
 import ../rules/own_piece { OwnPiece, Transposition }
+import ../rules/workbench { Workbench }
 import ./recent
 import ./stand
 import ./tuner
@@ -68,6 +69,14 @@ fn catch_up() {
 }
 
 fn take_step(step: Step) {
+  // Using, transposing or putting away a piece changes no pitch or lock, since only these four do.
+  claim if step is :use_piece(_) | :transpose(_) | :put_piece_away {
+    Workbench.commit never called
+      and Workbench.restore never called
+      and Workbench.drag_note never called
+      and Workbench.drag_wolf never called
+  }
+
   match step {
     :pluck(held) => {
       chord = held.with_keys(held.keys + @queue.keys_down())

@@ -9,10 +9,17 @@ pub var played: List<Chord> = []
 var is_growing = false
 
 // While her piece is in use, it stands for the chords played.
-pub live judged = if stand.is_in_use { stand.bars.map(bar => bar.chord) } else { @played }
+pub live judged = chords_to_judge()
 pub live score = chords.score(bench.tuning, @judged)
 
+pub fn chords_to_judge() -> List<Chord> {
+  if stand.piece is some(piece) { piece.bars().map(bar => bar.chord) } else { @played }
+}
+
 pub fn grow(chord: Chord) {
+  // What she plays while her piece is in use isn't remembered.
+  claim if stand.is_in_use { @played == old @played }
+
   if stand.is_in_use or chord.intervals().is_empty() { return }
   if @is_growing { _ = @played.pop() }
   @played.push(chord)

@@ -22,7 +22,7 @@ pub live figures = if recent.judged.is_empty() {
 
 pub fn favor_chords() {
   before = copy recent.score
-  bench.favor(recent.judged)
+  bench.favor(recent.chords_to_judge())
   toasts.show(
     if recent.score < before {
       "The error score fell from {before} to {recent.score}."
@@ -32,7 +32,7 @@ pub fn favor_chords() {
   )
 }
 
-pub fn round_table() { @is_asking = not bench.round(recent.judged) }
+pub fn round_table() { @is_asking = not bench.round(recent.chords_to_judge()) }
 
 pub fn ask() { @is_asking = true }
 
