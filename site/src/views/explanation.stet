@@ -1,4 +1,5 @@
 import ../rules/intervals { excess }
+import ../rules/own_piece { max_bars }
 import ../rules/wolf
 import ./wording
 
@@ -33,6 +34,13 @@ pub view Explanation() {
         "Let the prelude play in F♯ in meantone. When you can’t bear any more, press Favor my chords."
       </li>
     </ol>
+    <h2>"A piece of your own"</h2>
+    <p>
+      "Write up to {max_bars} bars, one chord each, with spaces or | between them. "
+      "A note is a capital from A to G, with ♯, #, ♭ or b if it needs one. "
+      "Follow it with m, 5, °, dim, +, aug, sus, 7, m7, maj7, °7, dim7 or m7b5, and add a bass as in Am7/G. "
+      "For any other chord, join two to six notes, bass first, as in G-C-D-F."
+    </p>
     <h2>"At the table"</h2>
     <p>
       "Dragging a note clockwise sharpens it, and it clicks into place wherever an interval is pure. "
