@@ -1,12 +1,12 @@
 // The whole page, as it's used by someone who has only a keyboard.
 import test_tabs { BrowserTab, css, open_tab }
-import ./helpers { SilentStrings, played }
+import ./helpers { SilentStrings, played, use_piece }
 import ./sound/strings { Strings }
 
 with test_tabs, Strings = SilentStrings {}
 
 const focused = css(":focus")
-const controls = ":is(button, select, input, [role=button], [role=slider]):not(:disabled)"
+const controls = ":is(button, select, input, textarea, [role=button], [role=slider]):not(:disabled)"
 
 // A chord of five notes fills the panels with buttons.
 fn open_with_a_chord() -> BrowserTab {
@@ -35,13 +35,18 @@ fn walk(tab: BrowserTab, key: Str) -> List<Text> {
 }
 
 test "Tab, and the arrow keys within a row, reach every control" {
-  set_time_limit(5m)
+  set_time_limit(10m)
   tab = open_with_a_chord()
+  if each(false, true) {
+    use_piece(tab, "C F G")
+    tab.click(css("h1"))
+  }
+
   var reached = List<Text>()
   while not reached.has("Lock F–C") {
     tab.press("tab")
     if tab.count(css("{controls}:focus")) > 0 { reached.push(name_of_focused(tab)) }
-    if tab.count(css(":is(.key, [role=tab]):focus")) > 0 {
+    if tab.count(css(":is(.key, .bar, [role=tab]):focus")) > 0 {
       reached += walk(tab, "left") + walk(tab, "right")
     }
   }

@@ -1,11 +1,12 @@
 // Whole sessions at the page, with its rules read back from the screen after every step.
 import random
 import test_tabs { BrowserTab, css, open_tab, role }
-import ./helpers { SilentStrings, point_at_ring, score }
+import ./helpers { SilentStrings, point_at_ring, score, use_piece }
 import ./rules/intervals { Interval, fifth }
 import ./rules/notes { Note }
 import ./rules/temperaments { Temperament }
 import ./sound/strings { Strings }
+import ./views/wording
 
 with test_tabs, Strings = SilentStrings {}
 
@@ -65,6 +66,9 @@ type Step =
   | pick(Temperament)
   | favor(chord: Note)
   | round(chord: Note, agrees: Bool)
+  | use_piece(Note)
+  | transpose(Int)
+  | put_piece_away
   | undo
   | redo
   | reload
@@ -90,12 +94,21 @@ fn take_step(tab: BrowserTab, step: Step) {
       if is_canceled { tab.press("escape") }
       tab.pointer_up()
     }
-    :pick(temperament) => tab.click(temperament.label)
+    :pick(temperament) => {
+      figures = tab.texts(css(".figure"))
+      tab.click(temperament.label)
+      expect score(tab) == (figures.get(Int(temperament)) else "–")
+    }
     :favor(chord) => play_and_retune(tab, chord, "Favor my chords")
     :round(chord, agrees) => {
       play_and_retune(tab, chord, "Round the table")
       if tab.count(role(:dialog)) == 1 { answer(tab, agrees) }
     }
+    :use_piece(root) => use_piece(tab, "{notes.name(root)}7 Am Am Db/F")
+    :transpose(steps) => if tab.is_visible("Transpose") {
+      tab.type("Transpose", wording.signed(steps))
+    }
+    :put_piece_away => if tab.is_enabled("Put it away") { tab.click("Put it away") }
     :undo => tab.press("ctrl+z")
     :redo => tab.press("ctrl+shift+z")
     :reload => {
@@ -138,6 +151,9 @@ fn shuffled_steps(seed: u64) -> List<Step> {
       :pick(Temperament.all[rng.below(Temperament.all.size)]),
       :favor(seats[4]),
       :round(seats[5], turn % 2 == 0),
+      :use_piece(Note(rng.below(12))),
+      :transpose(rng.below(13) - 6),
+      :put_piece_away,
       :undo,
       :redo,
       :reload,
@@ -166,7 +182,8 @@ test "whatever she does, the locks hold, and a retuning raises the score only if
       :lock_fifth(root) => expect toggled == [fifth(root)]
       :lock_third(root) => expect toggled == [third(root)]
       :undo | :redo => expect toggled.size <= 1
-      :reload | :drag(_, true) => expect after == before
+      :reload | :drag(_, true) | :use_piece(_) | :transpose(_) | :put_piece_away =>
+        expect after == before
       else => expect toggled.is_empty()
     }
 

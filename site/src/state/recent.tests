@@ -1,5 +1,5 @@
 import test_tabs { BrowserTab, css, role, wait }
-import ../helpers { SilentStrings, beats, meantone, plates, played, score }
+import ../helpers { SilentStrings, bars, beats, meantone, plates, played, score }
 import ../performances {
   Stroke, chords_of, detached, open_to_play, random_strokes, strokes_of, type_all, type_part,
 }
@@ -113,4 +113,33 @@ test "rounding asks if either the score that she sees or the one that's coming w
   tab.click("Round the table")
   type_part(tab, strokes, 520, 1000)
   expect tab.has_text(role(:dialog), question) and plates(tab) == meantone
+}
+
+test "a chord that's still settling is remembered only if she played it with no piece in use" {
+  set_time_limit(120s)
+  tab = open_to_play()
+  tab.type("My piece", "D")
+  tab.focus("Use this piece")
+  strokes = strokes_of(e_to_am)
+  type_part(tab, strokes, 0, 520)
+  tab.click("Use this piece")
+  type_part(tab, strokes, 520, 1100)
+  expect bars(tab) == "D 134"
+  type_part(tab, strokes, 0, 520)
+  tab.click("Put it away")
+  type_part(tab, strokes, 520, 1100)
+  expect played(tab) == "E Am"
+}
+
+test "favoring that's still waiting its turn goes by the chords, and not by a later piece" {
+  set_time_limit(120s)
+  tab = open_to_play()
+  tab.type("My piece", "Ab")
+  tab.focus("Use this piece")
+  strokes = strokes_of(e_to_am)
+  type_part(tab, strokes, 0, 520)
+  for label in ["Favor my chords", "Use this piece"] { tab.click(label) }
+  type_part(tab, strokes, 520, 1100)
+  tab.click("Put it away")
+  expect score(tab) == "0"
 }

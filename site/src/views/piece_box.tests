@@ -1,7 +1,7 @@
 import test_tabs { css, open_tab, role, wait }
 import ../helpers {
-  SilentStrings, bars, equal, meantone, open_in_equal_temperament, open_with_piece, plates, played,
-  prelude, score, use_piece,
+  SilentStrings, bars, equal, keys_down, meantone, open_in_equal_temperament, open_with_piece,
+  plates, played, prelude, score, use_piece,
 }
 import ../sound/strings { Strings }
 
@@ -86,10 +86,10 @@ test "a key that's let go in the box comes up, and a letter on the list of piece
   tab = open_tab("/")
   tab.focus("Piece")
   tab.key_down("z")
-  expect helpers.keys_down(tab) == 1
+  expect keys_down(tab) == 1
   tab.focus("My piece")
   tab.key_up("z")
-  expect helpers.keys_down(tab) == 0
+  expect keys_down(tab) == 0
 }
 
 test "with 200 bars, the table, the keyboard, the score and its buttons show together" {
