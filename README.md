@@ -25,7 +25,12 @@ These are proved, for calls that return. No proof says what's drawn or heard, or
 - **The twelve adjustments are whole units that always total −720.** There are 720 units in the Pythagorean comma, and an adjustment is how much wider than pure a fifth is.
 - **Octaves stay pure.** The frequency that's worked out for a key is exactly twice that of the key an octave below.
 - **Locked intervals never move.** The page keeps its tuning in a `Workbench`. No move, drag, canceled drag or retuning there changes a locked interval, or adds or drops a lock, and a method that's added later has to prove the same. Locking or unlocking changes that one lock, and no pitch.
-- **Favoring and rounding never raise the error score unasked.** Both go by the chords that the page remembers, and rounding holds back just when the score would rise. The score is the root mean square error of the chords' fifths and thirds, rounded down. Finding those intervals and adding up their errors are only tested.
+- **Favoring and rounding never raise the error score unasked.** Both go by the chords that the page remembers, or by your piece's bars while it's in use, and rounding holds back just when the score would rise. The score is the root mean square error of the chords' fifths and thirds, rounded down. Finding those intervals and adding up their errors are only tested.
+- **The figure for a historical tuning is the score of the very tuning that picking it gives,** and it's marked just when no other is lower. That the page hands over the right tuning and chords, and draws each figure in the right row, is only tested.
+- **Using, transposing or putting away a piece changes no pitch or lock.** None of those steps calls any of the four methods that change a `Workbench`'s tuning. That the controls take just those steps is only tested.
+- A piece has 1 to 200 bars, none is left out, and it starts at a transposition of 0. Transposing moves each of its keys by just that many semitones. A bar's keys play the bass and the notes that were read for it, and no others, with the bass lowest. Reading those notes from your text is only tested.
+- No chord joins the list while a piece is in use.
+- The sourest major third is one that no other is further from pure than, and the first such from C.
 - While a key may yet prove to be legato, what you do waits in a queue. That loses and repeats nothing, lets only a key's release go out of turn, and is never held up by a press that's 300 ms old. Which releases it moves, and that the page empties it in time, are only tested.
 - Moving a note takes along just the notes that locks tie to it, and stops short only at a limit.
 - Making an interval pure moves only its two notes and those tied to them. It's refused, and nothing moves, just when no way of moving those would do.
@@ -35,7 +40,7 @@ The compiler checks the claims in app.stet that close off other routes:
 
 - A `Workbench` is made only as the page opens.
 - Apart from Undo and Redo, only a plate or a padlock button changes a lock.
-- Only the code that empties the queue for legato adds a chord, favors, or rounds without asking.
+- Only the code that empties the queue for legato adds a chord, favors, rounds without asking, or uses, transposes or puts away a piece.
 - Only the panel of historical tunings and the button "Round it anyway" can set a temperament whatever its score.
 
 They wouldn't stop state/bench.stet from putting back an old copy of its `Workbench`, since a var can't hold a `unique` value. Random sessions test for that. A new kind of retuning, or a further move after one, would need its own claim about the score.
@@ -47,9 +52,12 @@ These are only tested:
 - That favoring finds the best tuning, that rounding and the historical tunings reach their goals, and that a drag follows the pointer and snaps.
 - The formulas for errors, frequencies and beat rates, against known figures, and the score, against one that's worked out from the frequencies.
 - Each historical tuning, against the fifths that it's meant to narrow and its scale in cents.
+- Reading a piece: every symbol on every root and bass, against a table of semitones, and the refusals. Also how notes are spelled, and that a piece comes back from its address.
+- That the retunings' search skips only moves that would raise its cost.
 - All that the page does with the rules: which move each control makes, which chords it remembers, what it draws, how fast strings throb, links, and rounding's question and its two scores. Random sessions read the locks and the score back from the screen as they go.
 - That legato playing is listed, scored and favored as detached playing is, against a plain model, on random performances and with buttons pressed while the list settles.
 - That a reload at any moment keeps the tuning and its locks, and that Undo and Escape put the wolf back.
+- That at 1280×800 the table, the keyboard, the score and its buttons show together, even with 200 bars.
 - That the keyboard alone reaches every control, that the instrument never hides the focus, and that no message covers the instrument.
 - That the wolf's whole focus ring shows, which site/test/focus.mjs reads from pictures of the built page.
 - The sound, which site/test/sound.mjs records from the built page in Chromium. In meantone, all 49 keys and their octaves are in tune to half a unit. Ringing strings follow a change of tuning, released ones are damped, and five intervals beat within 0.1 a second of what the page shows. It doesn't judge the tone, or use a real audio device.
@@ -68,9 +76,9 @@ These are only tested:
 - Escape lets go of every key. Opening the list of pieces or keys lets go of those under your fingers, since the page can't hear them come up while it's open.
 - A message goes above or below the instrument, wherever the window has more room, and moves as you scroll. If there isn't room for several, the newest shows and the others scroll.
 - On the table, the chord buttons, the list of chords played and the ledger, each note has one name, so A♭ major is shown as G♯ major.
-- The beats panel spells a chord button's or a symbol's notes from its root, and a list of notes as its bar shows it. A note that would need a double sharp or flat takes the table's name. So do keys that you play, the built-in pieces, and what accompanies a drag. An octave's number goes with the letter, so B♯3 is the key C4.
+- The beats panel spells a chord button's or a symbol's notes from its root, and a list of notes as its bar shows it. A note that would need a double sharp or flat takes the table's name, and a bass that's no part of the chord is spelled as the bar shows it. The table's names are also used for keys that you play, the built-in pieces, and what accompanies a drag. An octave's number goes with the letter, so B♯3 is the key C4.
 - While the wolf is asleep, the page names the major third that's furthest from pure. In a tie, it's the first clockwise from C.
-- Beside each historical tuning is the score that picking it would give, with your locks as they are. The lowest is marked, or all that tie. With no chords and no piece, there are no figures.
+- Beside each historical tuning is the score that picking it would give, with your locks as they are. The lowest is marked, or all that tie. With no chords and no piece, there are no figures. If you pick one, or round the table, in the middle of a drag, it starts from the tuning before the drag.
 - A string throbs at most 25 times a second, though the figure beside it is the true rate. Above 16, it's drawn as a buzz, and its swing is shallow. A screen needs more than 50 frames a second to show the fastest at their own rate.
 - A silent string throbs as it would from the octave below middle C. Where a chord doubles a note, the string follows the pair of keys whose beating overtones are lowest.
 - If your device asks for reduced motion, strings show their sourness by width and color alone.
@@ -92,13 +100,13 @@ While a piece is in use, it stands for the chords played.
 - The score, Favor my chords, rounding's question and the historical tunings' figures go by all of its bars, so a chord that's written twice counts twice.
 - What you play meanwhile sounds, but isn't remembered. "Put it away" brings back the list as it was, and leaves the box alone.
 - Using, transposing or putting away a piece never changes the tuning or its locks, and isn't a step to undo. Like Favor my chords, each waits its turn while the list settles.
-- A bar is shown as you wrote it, but with ♯ and ♭ in its notes' names. Transposed bars use the table's names.
+- A bar is shown as you wrote it, but with ♯ and ♭ in its notes' names, and with just "-" if it mixes that with "·". Transposed bars use the table's names.
 - A bar sounds each of its notes once. The bass is in the octave below middle C, and the rest are within an octave above it. Transposing moves every key by the same distance, from −6 to +6 semitones.
 - Pressing a bar stops whatever piece is playing, as a chord button does. Tab stops at one bar, and the arrow keys, Home and End go on from there.
 - "Use this piece" picks "My piece" in the list of pieces, at a transposition of 0, even if the text is the same. If any piece is playing, yours takes over from its first bar. Transposing starts it again too, as a change of key does.
 - Transpose takes the place of the list of keys while "My piece" is picked. Putting the piece away stops it, but lets a built-in piece play on.
 - The list follows the sounding bar, unless you've scrolled away from it. It comes back for the first bar.
-- The address keeps the text in use and its transposition. They come after the "#", since a server might refuse so long a query. If a link's piece can't be read, the page says so, and still opens its tuning.
+- The address keeps the text in use and its transposition. They come after the "#", since a server might refuse so long a query. If a link's piece can't be read, the page says so, and still opens its tuning. Going to a link that differs only in its piece loads the page afresh, as any other link does.
 
 ## The code
 
@@ -106,8 +114,8 @@ While a piece is in use, it stands for the chords played.
 |-|-|
 | app.stet | The page, and the claims about all of its handlers |
 | rules/ | Plain functions and their claims. Start with tuning.stet, and then workbench.stet |
-| state/ | The page's vars: the workbench, the keys that are down, the queue for legato, the chords played and rounding's question |
+| state/ | The page's vars: the workbench, the keys that are down, the queue for legato, the chords played, the stand for your piece, the piece that's playing and rounding's question |
 | sound/ | The Web Audio harpsichord, behind a port that tests listen in on |
 | views/ | The table, the keyboard and the panels, each with its styles and page tests |
 
-It uses Stet's look, icons, data table, undo, dialog, toasts, tabs, tooltips, shortcuts and list keys. It leaves out extra/sortable, since notes slide by degrees and never change order. The keys that play notes don't go through shortcuts, which doesn't report when a key is let go. Rounding's question is an `AlertDialog`, since the words of `dialog.confirm` can't change while it's open. Messages don't use widgets/floating, since the list of toasts is already a popover and only needs a corner.
+It uses Stet's look, icons, data table, undo, dialog, toasts, tabs, tooltips, shortcuts and list keys. It leaves out extra/sortable, since notes slide by degrees and never change order. The bars and the historical tunings aren't data tables, since they're buttons with nothing to sort, and 200 bars have to wrap in a few lines. The box is a plain textarea and not extra/code_view's field, since a piece has no lines to number and nothing to color. The keys that play notes don't go through shortcuts, which doesn't report when a key is let go. Rounding's question is an `AlertDialog`, since the words of `dialog.confirm` can't change while it's open. Messages don't use widgets/floating, since the list of toasts is already a popover and only needs a corner.
