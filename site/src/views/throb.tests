@@ -48,13 +48,15 @@ fn is_still(bows: [F64]) -> Bool { bows.all(bow => bow == bows[0]) }
 
 test "the sourest thirds throb at their beat rate, or else 25 times a second" {
   set_time_limit(120s)
-  (chord, name, figure, rate) =
-    each(("G♯ major", "G♯–C", "24.7/s", 24.7), ("B major", "E♭–F♯", "50.0/s", 25.0))
+  (chord, name, spelled, figure, rate) = each(
+    ("G♯ major", "G♯–C", "G♯–B♯", "24.7/s", 24.7),
+    ("B major", "E♭–F♯", "D♯–F♯", "50.0/s", 25.0),
+  )
 
   tab = open_tab("/")
   for label in ["Hold", chord] { tab.click(label) }
-  expect tab.texts(css(".beats li:has([aria-label='Lock {name}']) .rate")) == [figure]
-  for bows in film(tab, [on_table(name), in_panel(name)], 60) {
+  expect tab.texts(css(".beats li:has([aria-label='Lock {spelled}']) .rate")) == [figure]
+  for bows in film(tab, [on_table(name), in_panel(spelled)], 60) {
     expect throbs_a_second(bows).is_near(rate, 0.1)
   }
 }
@@ -64,9 +66,9 @@ test "the sourest thirds are still for someone who has asked for less motion" {
   tab = open_blank_tab()
   tab.set_reduced_motion(true)
   tab.visit("/")
-  (chord, name) = each(("G♯ major", "G♯–C"), ("B major", "E♭–F♯"))
+  (chord, name, spelled) = each(("G♯ major", "G♯–C", "G♯–B♯"), ("B major", "E♭–F♯", "D♯–F♯"))
   for label in ["Hold", chord] { tab.click(label) }
-  expect film(tab, [on_table(name), in_panel(name)], 8).all(bows => is_still(bows))
+  expect film(tab, [on_table(name), in_panel(spelled)], 8).all(bows => is_still(bows))
 }
 
 test "in every chord, only a pure interval's string sits still" {
@@ -75,8 +77,10 @@ test "in every chord, only a pure interval's string sits still" {
   quality = each(Quality.major, Quality.minor)
   for root in 0..12 {
     tab.click("{notes.name(root)} {quality.label}")
-    heard = Chord.on(root, quality).intervals()
-    films = film(tab, heard.flat_map(it => [on_table(it.name()), in_panel(it.name())]), 8)
+    chord = Chord.on(root, quality)
+    heard = chord.intervals()
+    strings = heard.flat_map(it => [on_table(it.name()), in_panel(chord.interval_name(it))])
+    films = film(tab, strings, 8)
     for at, bows in films {
       expect is_still(bows) == (Temperament.meantone.tuning().error(heard[at / 2]) == 0)
     }
