@@ -7,6 +7,7 @@ Twelve pure fifths overshoot the octave, so every keyboard tuning has to hide th
 - **Watch the strings.** A pure interval sits still, and any other throbs once for each beat that you hear, up to 25 times a second.
 - **Lock** a fifth by clicking its plate, or any fifth or third by its padlock button.
 - **Favor my chords** retunes for what you've just played. **Round the table** makes every key equal, as far as the locks allow.
+- **Turn the tuning** round the table, a seat at a time, to center it on another key.
 - **Write a piece of your own,** of up to 200 bars, and then hear it, transpose it and tune for it.
 - Compare seven historical tunings and start from any of them, undo any change of tuning, or send a friend the address.
 
@@ -72,7 +73,7 @@ These are only tested:
 - Sixth-comma meantone takes a sixth of the Pythagorean comma from each fifth but the wolf. Some books use the smaller, syntonic comma.
 - A note goes at most 1440 units (47 cents) from equal temperament, and a fifth is at most 1080 units narrow.
 - Between equally sour fifths, the wolf keeps the seat that you gave it, and moving it is a step to undo. The address doesn't keep that choice.
-- A retuning, or a move of the wolf, brings A back as near to 440 Hz as those limits allow.
+- A retuning, a turn or a move of the wolf brings A back as near to 440 Hz as those limits allow.
 - Escape lets go of every key. Opening the list of pieces or keys lets go of those under your fingers, since the page can't hear them come up while it's open.
 - A message goes above or below the instrument, wherever the window has more room, and moves as you scroll. If there isn't room for several, the newest shows and the others scroll.
 - On the table, the chord buttons, the list of chords played and the ledger, each note has one name, so A♭ major is shown as G♯ major.
@@ -85,6 +86,17 @@ These are only tested:
 - A reload keeps the tuning, its locks and the piece in use, but not the chords played or the undo history.
 - The address keeps the tuning and its locks. It follows 300 ms after the last change, and until then the tab's session storage has them.
 - Undo goes back a million steps, and each repeat of an arrow key is one.
+
+## Turning a tuning
+
+"Turn clockwise" and "Turn anticlockwise" hand each plate's figure to the next plate in that direction. The notes keep their seats. The wolf goes with its figure, even where other fifths are as sour.
+
+- **Locks stay where they are, and can stop a turn.** If a turn would change a locked fifth or third, it's refused, nothing moves, and the page says why. If every locked interval would be just as wide afterward, it goes ahead. The ticket for turning didn't mention locks, and any other way would move a locked interval, make up a figure, or send one to the wrong plate.
+- A turn is your own choice, so it doesn't ask even if the score rises.
+- Each turn is one step to undo, unless it changes nothing. In equal temperament, that's unless it brings A back to 440 Hz.
+- Ringing strings and the address follow it. Your chords, your piece and its transposition stay as they are, and music plays on.
+- A turn in the middle of a drag ends the drag, and turns the plates as they then show.
+- When the plates are those of a historical tuning turned, however you got there, the page says so, as in "Vallotti, turned 1 seat clockwise." It counts the shorter way round, and calls six seats clockwise. No historical tuning shows as picked then. Picking one still gives it unturned, and that's what its figure scores.
 
 ## A piece of your own
 
