@@ -3,6 +3,13 @@
 // A note is known by its seat. C has seat 0, and each seat is a fifth above the one before.
 pub type Note = Int where 0 <= it < 12
 
+pub table Direction | step: Int {
+  clockwise         | 1
+  anticlockwise     | -1
+}
+
+pub fn Direction.next(self, seat: Note) -> Note { (seat + @step).floor_mod(12) }
+
 // Keys have their MIDI numbers. The keyboard has four octaves, from C2 to C6.
 pub const lowest_key = 36
 pub const highest_key = 84

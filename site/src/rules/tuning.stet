@@ -1,7 +1,7 @@
-// A tuning of the twelve notes, with its locks. Only `shift` changes a pitch, so every drag and
-// retuning keeps the rules that are claimed here.
+// A tuning of the twelve notes, with its locks. Only `shift` and `turn` change a pitch, so every
+// drag and retuning keeps the rules that are claimed here.
 import ./intervals { Interval, Offsets, excess, fifth }
-import ./notes { Note }
+import ./notes { Direction, Note }
 
 // This is just under a quarter tone, so no key can be tuned past the next one.
 pub const max_offset = 1440
@@ -146,6 +146,16 @@ fn shifted(offsets: Offsets, party: Party, distance: Distance) -> Offsets {
   }
 
   moved
+}
+
+// Hands each note's offset to the next note, and so each fifth's error to the next fifth. Returns
+// false, and does nothing, if that would change a locked interval.
+pub fn Tuning.turn(edit self, direction: Direction) -> Bool {
+  var offsets = @offsets
+  for note in 0..12 { offsets[direction.next(note)] = @offsets[note] }
+  if @locks.any(lock => lock.interval.error(offsets) != lock.error) { return false }
+  @offsets = offsets
+  true
 }
 
 // Every move and retuning claims that it leaves the locks alone. This is what that means to her.

@@ -4,7 +4,7 @@ import extra/undo
 import ./chords { Chord, score }
 import ./intervals { Interval }
 import ./moves
-import ./notes { Note }
+import ./notes { Direction, Note }
 import ./retune
 import ./temperaments { Temperament }
 import ./tuning { Tuning }
@@ -157,6 +157,15 @@ pub fn Workbench.shoo_wolf(edit self, direction: Int) -> Bool {
   }
 
   false
+}
+
+// Hands each plate's figure to the next plate, unless that would change a locked interval.
+pub fn Workbench.turn(edit self, direction: Direction) -> Bool {
+  var next = copy @tuning
+  if not next.turn(direction) { return false }
+  moves.restore_pitch(edit next)
+  @commit(next, wolf_seat: @wolf_seat().map(seat => direction.next(seat)))
+  true
 }
 
 pub fn Workbench.pick_up(edit self, guest: Guest) {

@@ -11,6 +11,7 @@ type Step =
   | drag_wolf(NearNote)
   | shoo_wolf(is_clockwise: Bool)
   | make_pure(NearNote)
+  | turn(Direction)
   | drop
   | cancel
   | undo
@@ -30,6 +31,7 @@ fn Workbench.take_step(edit self, step: Step) {
     }
     :shoo_wolf(is_clockwise) => _ = @shoo_wolf(if is_clockwise { 1 } else { -1 })
     :make_pure(root) => _ = @make_pure(fifth(root))
+    :turn(direction) => _ = @turn(direction)
     :drop => @drop()
     :cancel => @cancel_drag()
     :undo => @undo()
@@ -68,7 +70,7 @@ test "undo, redo and canceling agree with a plain list of what she saw" (steps: 
     if step is :drag_note(_, _) | :drag_wolf(_) { continue }
 
     // A move that's refused leaves a drag going.
-    if step is :shoo_wolf(_) | :make_pure(_) and work.drag is not none {
+    if step is :shoo_wolf(_) | :make_pure(_) | :turn(_) and work.drag is not none {
       expect was_dragging and work.sight() == before
       continue
     }
@@ -112,4 +114,71 @@ test "Undo still reaches her tuning after an arrow key has repeated for three mi
   for _ in 0..30 * 180 { expect work.shoo_wolf(1) }
   while work.can_undo() { work.undo() }
   expect work.tuning == tied_wolves()
+}
+
+// The plates from C–G round to F–C, after a turn.
+fn handed_on(plates: [Int], direction: Direction) -> List<Int> {
+  match direction {
+    :clockwise => plates[11..] + plates[..11]
+    :anticlockwise => plates[1..] + plates[..1]
+  }
+}
+
+// An interval is as wide as the fifths that it spans make it.
+fn spanned(plates: [Int], interval: Interval) -> Int {
+  (plates + plates)[interval.root..interval.root + interval.kind.seats].sum()
+}
+
+test "a turn agrees with a plain list of plates, and one Undo takes it back" (
+  start: Temperament,
+  nudges: List<(Note, Distance)>,
+  locked: Interval?,
+  directions: [Direction; 6],
+) {
+  set_time_limit(120s)
+  var work = Workbench(each(start.tuning(), tied_wolves()))
+  for (note, distance) in nudges { work.nudge(note, distance) }
+  if locked is some(interval) { work.toggle_lock(interval) }
+  for direction in directions {
+    (before, plates) = (work.sight(), work.tuning.adjustments())
+    wanted = handed_on(plates, direction)
+    is_free = locked.map(it => spanned(wanted, it) == spanned(plates, it)) else true
+    expect work.turn(direction) == is_free
+    after = work.sight()
+    expect if is_free { after.0.adjustments() == wanted } else { after == before }
+    if after == before { continue }
+
+    expect after.1
+      == before.1.map(seat => (seat + if direction == :clockwise { 1 } else { 11 }) % 12)
+    work.undo()
+    expect work.sight() == before
+    work.redo()
+    expect work.sight() == after
+  }
+}
+
+test "twelve turns bring each historical tuning home, with A at concert pitch all the way" {
+  (start, direction) = (each(Temperament.all).tuning(), each(Direction.all))
+  var work = Workbench(start)
+  for _ in 0..12 {
+    expect work.turn(direction) and work.tuning.offsets[notes.note_a] == 0
+  }
+
+  expect work.tuning == start
+}
+
+test "a locked third lets the figures pass along its fifths, until the wolf would come in" {
+  var work = Workbench(Temperament.meantone.tuning())
+  work.toggle_lock(intervals.major_third(0))
+  (direction, free_turns, last_seat) =
+    each((Direction.clockwise, 3, 11), (Direction.anticlockwise, 4, 4))
+  for _ in 0..free_turns { expect work.turn(direction) }
+  expect not work.turn(direction) and work.wolf_seat() == last_seat
+}
+
+test "a turn of equal temperament is a step only if it brings A back to concert pitch" {
+  sharpness = each(0, 1440, -1)
+  var work = Workbench(Tuning.from_offsets([sharpness; 12]) else panic("it's in range"))
+  expect work.turn(:clockwise) and work.tuning == Tuning.equal()
+  expect work.can_undo() == (sharpness != 0)
 }
