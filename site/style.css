@@ -48,8 +48,12 @@ h1 { font: italic 2rem/1.1 var(--font-heading); color: var(--gold) }
 
 .intro { display: grid; gap: 0.6rem; align-content: start }
 .tuner { display: grid; gap: 1.1rem; align-content: start }
-.stage { position: relative; width: min(100%, 38rem); place-self: center }
+.stage { position: relative; width: min(100%, 38rem); place-self: center; --under-table: 2rem }
 .toolbar { position: absolute; top: 0; right: 0; display: flex }
+.turns { display: flex; flex-wrap: wrap; justify-content: center; column-gap: 0.5rem }
+
+/* She'll often tap twice running, which mustn't zoom the page. */
+.turns button { touch-action: manipulation }
 
 .instrument {
   display: grid;
@@ -79,7 +83,7 @@ h1 { font: italic 2rem/1.1 var(--font-heading); color: var(--gold) }
 }
 
 @media (max-width: 38rem) {
-  .stage { width: calc(100% + 1.5rem); margin-block: -1.25rem -0.75rem }
+  .stage { width: calc(100% + 1.5rem); margin-block: -1.25rem -0.5rem }
 }
 
 /* On a wide screen, the table and the keyboard are in view together. */
@@ -99,7 +103,7 @@ h1 { font: italic 2rem/1.1 var(--font-heading); color: var(--gold) }
   .tuner { grid-area: tuner; gap: 0.5rem }
   .tuner .panel { gap: 0.35rem }
   .history { grid-area: history }
-  .stage { grid-area: stage; width: min(100%, clamp(24rem, 100dvh - 15.5rem, 52rem)) }
+  .stage { grid-area: stage; width: min(100%, clamp(24rem, 100dvh - 15.5rem - var(--under-table), 52rem)) }
 
   /* If a panel beside the table grows, the table doesn't sink behind the instrument. */
   .stage { position: sticky; bottom: 14rem }
@@ -108,9 +112,16 @@ h1 { font: italic 2rem/1.1 var(--font-heading); color: var(--gold) }
   html:not(:has(.instrument :focus)) { scroll-padding-bottom: 14rem }
 }
 
+/* Here the turns fit in the table's corner, outside the circle that the wolf can reach. */
+@media (min-width: 80rem) {
+  .stage { --under-table: 0rem }
+  .turns { position: absolute; right: min(0px, 50% - 18.75rem); bottom: -0.25rem }
+  .turns { display: grid; justify-items: end }
+}
+
 @media (min-width: 66rem) and (max-height: 46rem) {
   .room { padding-block: 0.5rem }
-  .stage { align-self: start; width: min(100%, max(24rem, 100dvh - 12.5rem)) }
+  .stage { align-self: start; width: min(100%, max(24rem, 100dvh - 12.5rem - var(--under-table))) }
 }
 
 @media (min-width: 100rem) and (min-height: 56rem) {

@@ -22,6 +22,7 @@ import ./views/score_panel { ScorePanel }
 import ./views/table { Table }
 import ./views/temperament_panel { TemperamentPanel, WolfReport }
 import ./views/toolbar { Toolbar }
+import ./views/turn_buttons { TurnButtons }
 
 with Strings = Harpsichord {}
 
@@ -49,6 +50,9 @@ claim never uses stand.put_away except [hearing.catch_up]
 
 // `choose` pays no heed to the score, so she has to pick a temperament, or press "Round it anyway".
 claim never uses Workbench.choose except [TemperamentPanel, rounding_question.RoundAnyway]
+
+// Nor does a turn, so she has to press one of its two buttons.
+claim never uses Workbench.turn except [turn_buttons.TurnButton]
 
 type Shortcut = undo | redo | stop
 
@@ -83,7 +87,7 @@ view Page() {
         </p>
         <WolfReport/>
       </header>
-      <div class="stage"><Table/><Toolbar/></div>
+      <div class="stage"><Table/><TurnButtons/><Toolbar/></div>
       <section class="instrument" aria-label="Harpsichord">
         <ChordPads/>
         <Keyboard/>

@@ -84,6 +84,9 @@ pub fn beats(tab: BrowserTab) -> Text { tab.texts(css(".beats b")).join(" ") }
 
 pub fn score(tab: BrowserTab) -> Text { tab.texts(css(".score strong")).join("") }
 
+// The scores beside the historical tunings.
+pub fn figures(tab: BrowserTab) -> Text { tab.texts(css(".figure")).join(" ") }
+
 // How far the string bows. Its path begins "M x 0 Q 0 bow".
 pub fn bow_of(tab: BrowserTab, selector: Str) -> F64 {
   path = tab.attribute(css(selector), "d") else panic("there's no path")

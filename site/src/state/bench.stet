@@ -2,7 +2,7 @@
 import widgets/toasts
 import ../rules/chords { Chord, score }
 import ../rules/intervals { Interval }
-import ../rules/notes { Note }
+import ../rules/notes { Direction, Note }
 import ../rules/temperaments { Temperament }
 import ../rules/workbench { Guest, Workbench }
 import ./address
@@ -60,6 +60,12 @@ pub fn make_pure(interval: Interval, name: Str) {
 pub fn shoo_wolf(direction: Int) {
   if not @work.shoo_wolf(direction) {
     toasts.show("The wolf has nowhere to go. Try unlocking something.")
+  }
+}
+
+pub fn turn(direction: Direction) {
+  if not @work.turn(direction) {
+    toasts.show("Turning {direction.name} would move a locked interval. Try unlocking something.")
   }
 }
 

@@ -101,7 +101,7 @@ test "with 200 bars, the table, the keyboard, the score and its buttons show tog
   tab.scroll_by(css("h1"), 0.0, -5000.0)
   instrument = tab.bounding_box(css(".instrument"))
   expect instrument.y + instrument.height <= 800.0
-  for box in tab.bounding_boxes(css("h1, .picture, .score, .retunings")) {
+  for box in tab.bounding_boxes(css("h1, .picture, .turns, .score, .retunings")) {
     expect box.y >= 0.0 and box.y + box.height <= instrument.y
   }
 

@@ -1,6 +1,6 @@
 import test_tabs { BrowserTab, css, open_tab }
 import ../rules/temperaments { Temperament }
-import ../helpers { SilentStrings, open_with_piece, prelude, pull, score, wolf_report }
+import ../helpers { SilentStrings, figures, open_with_piece, prelude, pull, score, wolf_report }
 import ../sound/strings { Strings }
 
 with test_tabs, Strings = SilentStrings {}
@@ -32,8 +32,6 @@ test "the historical tunings stay put as the wolf falls asleep" {
   tab.click("Vallotti")
   expect tab.bounding_box("Vallotti").y - tab.bounding_box(report).y == gap
 }
-
-fn figures(tab: BrowserTab) -> Text { tab.texts(css(".figure")).join(" ") }
 
 fn marked(tab: BrowserTab) -> List<Text> { tab.texts(css(".choices button:has(.lowest) .name")) }
 
