@@ -1,6 +1,6 @@
 // The tunings that history has handed down.
 import ./intervals { Offsets, excess }
-import ./notes
+import ./notes { Direction, Note }
 import ./tuning { Tuning }
 
 pub table Temperament | label: Str               | date: Str {
@@ -48,6 +48,31 @@ pub fn Temperament.tuning(self) -> Tuning {
 
 pub fn recognize(tuning: Tuning) -> Temperament? {
   Temperament.all.first_where(temperament => tuning.adjustments() == adjustments(temperament))
+}
+
+pub data Turned { temperament: Temperament, seats: Int, direction: Direction } where 1 <= seats <= 6
+
+// Counts the shorter way round, and calls six seats clockwise. Equal temperament is the same
+// however it's turned, so it never counts as turned.
+pub fn recognize_turned(tuning: Tuning) -> Turned? {
+  for temperament in Temperament.all {
+    if temperament == :equal { continue }
+    for seats in 1..12 {
+      if not is_turned_clockwise(tuning, temperament, seats) { continue }
+      if seats <= 6 { return Turned { temperament, seats, direction: :clockwise } }
+      return Turned { temperament, seats: 12 - seats, direction: :anticlockwise }
+    }
+  }
+
+  none
+}
+
+fn is_turned_clockwise(tuning: Tuning, temperament: Temperament, seats: Note) -> Bool {
+  for root, wanted in adjustments(temperament) {
+    if tuning.error(intervals.fifth((root + seats) % 12)) != wanted { return false }
+  }
+
+  true
 }
 
 test "each temperament can be tuned, and is then recognized" (temperament: Temperament) {

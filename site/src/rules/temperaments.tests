@@ -45,3 +45,24 @@ test scale_in_cents {
   :vallotti     => "94 196 298 392 502 592 698 796 894 1000 1090"
   :equal        => "100 200 300 400 500 600 700 800 900 1000 1100"
 }
+
+test "every turn of every temperament is recognized, and not if a note is one unit out" {
+  temperament = each(Temperament.all)
+  var tuning = temperament.tuning()
+  expect recognize_turned(tuning) is none
+  for position, seats in [1, 2, 3, 4, 5, 6, 5, 4, 3, 2, 1] {
+    expect tuning.turn(:clockwise)
+    direction: Direction = if position < 6 { :clockwise } else { :anticlockwise }
+    if temperament == :equal {
+      expect recognize(tuning) == :equal and recognize_turned(tuning) is none
+    } else {
+      expect recognize(tuning) is none
+      expect recognize_turned(tuning) == Turned { temperament, seats, direction }
+    }
+
+    for note in 0..12 {
+      var near = copy tuning
+      expect near.shift(near.party_of(note), 1) and recognize_turned(near) is none
+    }
+  }
+}

@@ -16,6 +16,7 @@ pub live resting_tuning = @work.resting_tuning()
 pub live drag = @work.drag
 pub live wolf_seat = @work.wolf_seat()
 pub live temperament = temperaments.recognize(@tuning)
+pub live turned_temperament = temperaments.recognize_turned(@tuning)
 pub live can_undo = @work.can_undo()
 pub live can_redo = @work.can_redo()
 

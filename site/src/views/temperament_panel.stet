@@ -33,6 +33,9 @@ pub view TemperamentPanel() {
     <p class="hint story">
       if bench.temperament is some(known) {
         {temperaments.story(known)}
+      } else if bench.turned_temperament is some(turned) {
+        seats = turned.seats.with_noun("seat", "seats")
+        "{turned.temperament.label}, turned {seats} {turned.direction.name}."
       } else {
         "This tuning is your own."
       }

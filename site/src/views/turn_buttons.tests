@@ -18,6 +18,8 @@ fn meantone_with_wolf_at(seat: Note) -> Text {
 
 fn picked(tab: BrowserTab) -> List<Text> { tab.texts(css(".choices [aria-pressed=true] .name")) }
 
+fn story(tab: BrowserTab) -> Text { tab.texts(css(".story")).join("") }
+
 test "a turn takes the wolf out of a ringing chord, and Undo puts it back" {
   tab = open_tab("/")
   for label in ["Hold", "B major"] { tab.click(label) }
@@ -27,6 +29,7 @@ test "a turn takes the wolf out of a ringing chord, and Undo puts it back" {
   expect score(tab) == "134" and played(tab) == "B"
   expect ringing() == "245.97 307.46 367.81"
   expect tab.texts(css(".beats li:nth-child(2) :is(b, small)")) == ["B3–D♯4", "pure"]
+  expect story(tab) == "Quarter-comma meantone, turned 1 seat clockwise."
   tab.click("Undo")
   expect wolf_report(tab) == "The wolf sits at G♯–E♭." and score(tab) == "1102"
   expect plates(tab) == meantone and tab.is_disabled("Undo")
@@ -47,6 +50,7 @@ test "her piece plays on as it's written while she turns, and a reload keeps the
     expect plates(tab) == meantone_with_wolf_at(6) and wolf_report(tab) == "The wolf sits at F♯–C♯."
     expect score(tab) == "137" and bars(tab) == "A♭ 134 D♭ 134 E♭7 142 A♭ 134"
     expect figures(tab) == "463 934 654 519 521 466 379"
+    expect story(tab) == "Quarter-comma meantone, turned 2 seats anticlockwise."
     tab.reload()
   }
 }
@@ -68,6 +72,7 @@ test "a turn moves the sourest third, and picking the tuning again gives it untu
   expect tab.has_text(css(".wolf-report"), "The sourest major third is B–E♭, 660 units wide.")
   turn(tab, "clockwise")
   expect plates(tab) == "−120 −120 −120 −120 −120 −120 0 0 0 0 0 0" and picked(tab) == []
+  expect story(tab) == "Vallotti, turned 1 seat clockwise."
   expect tab.has_text(css(".wolf-report"), "The sourest major third is F♯–B♭, 660 units wide.")
   tab.click("Vallotti")
   expect plates(tab) == "−120 −120 −120 −120 −120 0 0 0 0 0 0 −120" and picked(tab) == ["Vallotti"]
@@ -80,7 +85,12 @@ test "a turn doesn't ask though the score rises, and twelve come home" {
   turn(tab, "anticlockwise")
   expect tab.count(css("dialog")) == 0 and score(tab) == "342"
   expect plates(tab) == "−180 −180 0 0 −180 0 0 0 0 0 0 −180"
-  turn(tab, "anticlockwise", times: 11)
+  turn(tab, "anticlockwise", times: 5)
+  expect story(tab) == "Werckmeister III, turned 6 seats clockwise."
+  turn(tab, "anticlockwise")
+  expect story(tab) == "Werckmeister III, turned 5 seats clockwise."
+  turn(tab, "anticlockwise", times: 5)
+  expect story(tab).starts_with("Four fifths share the excess.")
   expect picked(tab) == ["Werckmeister III"] and score(tab) == "213"
 }
 
@@ -100,7 +110,7 @@ test "the wolf goes with its figure among equally sour fifths, and A comes as ne
   expect wolf_report(tab) == "The wolf sits at D–A."
   turn(tab, "clockwise")
   expect plates(tab) == "−60 +440 +440 −560 −560 −560 −560 +440 +440 −60 −60 −60"
-  expect wolf_report(tab) == "The wolf sits at A–E."
+  expect wolf_report(tab) == "The wolf sits at A–E." and story(tab) == "This tuning is your own."
   expect tab.attribute("Pitch of A", "aria-valuenow") == "560"
   expect tab.attribute("Pitch of C♯", "aria-valuenow") == "-1440"
   tab.click("Undo")
@@ -108,6 +118,23 @@ test "the wolf goes with its figure among equally sour fifths, and A comes as ne
   expect tab.attribute("Pitch of A", "aria-valuenow") == "500"
   turn(tab, "anticlockwise", times: 3)
   expect wolf_report(tab) == "The wolf sits at F–C." and plates(tab).starts_with("−560")
+}
+
+test "a turned tuning is named however she got there" {
+  tab = open_tab("/")
+  pull(tab, 256.0, 225.0)
+  tab.pointer_up()
+  expect wolf_report(tab) == "The wolf sits at C♯–G♯." and picked(tab) == []
+  expect story(tab) == "Quarter-comma meantone, turned 1 seat anticlockwise."
+  turn(tab, "clockwise")
+  expect picked(tab) == ["Quarter-comma meantone"]
+}
+
+test "Kirnberger III, centered on A♭, serves a piece in A♭ better than any that she can pick" {
+  tab = open_with_piece("Ab Db Eb7 Ab")
+  tab.click("Kirnberger III")
+  turn(tab, "anticlockwise", times: 4)
+  expect score(tab) == "183" and story(tab) == "Kirnberger III, turned 4 seats anticlockwise."
 }
 
 test "a lock stops just the turn that would change it, and the page says why" {
