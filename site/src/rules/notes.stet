@@ -8,7 +8,11 @@ pub table Direction | step: Int {
   anticlockwise     | -1
 }
 
-pub fn Direction.next(self, seat: Note) -> Note { (seat + @step).floor_mod(12) }
+pub fn Direction.next(self, seat: Note) -> Note {
+  claim if self == :clockwise { result == (seat + 1) % 12 } else { seat == (result + 1) % 12 }
+
+  (seat + @step).floor_mod(12)
+}
 
 // Keys have their MIDI numbers. The keyboard has four octaves, from C2 to C6.
 pub const lowest_key = 36

@@ -151,11 +151,39 @@ fn shifted(offsets: Offsets, party: Party, distance: Distance) -> Offsets {
 // Hands each note's offset to the next note, and so each fifth's error to the next fifth. Returns
 // false, and does nothing, if that would change a locked interval.
 pub fn Tuning.turn(edit self, direction: Direction) -> Bool {
+  claim @locks == old @locks
+  claim if result { has_turned(old self, self, direction) } else { self == old self }
+
+  // It's refused only if no tuning at all has the same locks and the turned fifths.
+  claim every other: Tuning {
+    if other.locks == old @locks and has_turned(old self, other, direction) { result }
+  }
+
   var offsets = @offsets
   for note in 0..12 { offsets[direction.next(note)] = @offsets[note] }
   if @locks.any(lock => lock.interval.error(offsets) != lock.error) { return false }
   @offsets = offsets
   true
+}
+
+// Clockwise, G–D has the error that C–G had, and so on round the table.
+pub spec fn has_turned(before: Tuning, after: Tuning, direction: Direction) -> Bool {
+  every root in 0..12 {
+    (earlier, later) = (fifth(root), fifth((root + 1) % 12))
+    match direction {
+      :clockwise => after.error(later) == before.error(earlier)
+      :anticlockwise => after.error(earlier) == before.error(later)
+    }
+  }
+}
+
+pub proof fn turning_keeps_every_figure(before: Tuning, after: Tuning, direction: Direction) {
+  require has_turned(before, after, direction)
+  claim is_permutation(after.adjustments(), before.adjustments())
+
+  (plates, cut) = (before.adjustments(), if direction == :clockwise { 11 } else { 1 })
+  prove after.adjustments() == plates[cut..] + plates[..cut]
+  prove plates == plates[..cut] + plates[cut..]
 }
 
 // Every move and retuning claims that it leaves the locks alone. This is what that means to her.

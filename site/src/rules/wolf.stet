@@ -1,8 +1,8 @@
 // Where the wolf sits, and how to move it.
 import ./intervals { Interval, fifth, major_third }
 import ./moves
-import ./notes { Note }
-import ./tuning { Party, Tuning, party_where }
+import ./notes { Direction, Note }
+import ./tuning { Party, Tuning, has_turned, party_where }
 
 // A fifth howls once it's about ten cents from pure.
 pub const least_error = 300
@@ -17,12 +17,29 @@ pub fn seat(tuning: Tuning, preferred: Note = 0) -> Note? {
     }
   }
 
+  claim if result is some(found) {
+    found == preferred or tuning.error(fifth(preferred)).abs() < tuning.error(fifth(found)).abs()
+  }
+
   var sourest: Note = preferred
   for root in 0..12 {
     if tuning.error(fifth(root)).abs() > tuning.error(fifth(sourest)).abs() { sourest = root }
   }
 
   if tuning.error(fifth(sourest)).abs() >= least_error { sourest } else { none }
+}
+
+pub proof fn goes_with_its_figure(
+  before: Tuning,
+  after: Tuning,
+  direction: Direction,
+  preferred: Note,
+) {
+  require has_turned(before, after, direction)
+  claim match seat(before, preferred) {
+    some(found) => seat(after, preferred: direction.next(found)) == direction.next(found)
+    none => seat(after, preferred) is none
+  }
 }
 
 // A wolf that's asleep can still leave a third howling.

@@ -7,7 +7,7 @@ import ./moves
 import ./notes { Direction, Note }
 import ./retune
 import ./temperaments { Temperament }
-import ./tuning { Tuning }
+import ./tuning { Tuning, has_turned, max_offset, turning_keeps_every_figure }
 import ./wolf
 
 // Each repeat of an arrow key is a step, so this is enough to hold one down for nine hours.
@@ -36,6 +36,7 @@ pub type Workbench {
   // A lock comes or goes only when she asks for that.
   claim every pub method except [toggle_lock, undo, redo] { @tuning.locks == old @tuning.locks }
   claim if @drag is some(drag) { drag.before.tuning.locks == @tuning.locks }
+  claim @history.max_steps == max_steps
 
 pub fn Workbench.new(tuning: Tuning) -> Workbench { Workbench { tuning } }
 
@@ -161,11 +162,43 @@ pub fn Workbench.shoo_wolf(edit self, direction: Int) -> Bool {
 
 // Hands each plate's figure to the next plate, unless that would change a locked interval.
 pub fn Workbench.turn(edit self, direction: Direction) -> Bool {
+  claim if result { has_turned(old @tuning, @tuning, direction) } else { self == old self }
+  claim every other: Tuning {
+    if other.locks == old @tuning.locks and has_turned(old @tuning, other, direction) { result }
+  }
+
+  // No figure is made up, and none is lost.
+  claim is_permutation(@tuning.adjustments(), (old @tuning).adjustments())
+
+  // The wolf goes with its figure, even where other fifths are as sour.
+  claim if result {
+    @wolf_seat() == (old self).wolf_seat().map(seat => direction.next(seat))
+  }
+
+  // A stays sharp only if some note can go no flatter, and the other way round.
+  claim if result and @tuning.offsets[notes.note_a] > 0 { @tuning.offsets.has(-max_offset) }
+  claim if result and @tuning.offsets[notes.note_a] < 0 { @tuning.offsets.has(max_offset) }
+
   var next = copy @tuning
   if not next.turn(direction) { return false }
   moves.restore_pitch(edit next)
+  proof turning_keeps_every_figure(@tuning, next, direction)
+  proof wolf.goes_with_its_figure(@tuning, next, direction, @seat_given_to_wolf)
   @commit(next, wolf_seat: @wolf_seat().map(seat => direction.next(seat)))
   true
+}
+
+pub proof fn undo_takes_back_a_turn(before: Workbench, direction: Direction) {
+  claim if turned_and_undone(before, direction) is some(after) {
+    after.tuning == before.tuning and after.wolf_seat() == before.wolf_seat()
+  }
+}
+
+spec fn turned_and_undone(before: Workbench, direction: Direction) -> Workbench? {
+  var work = before
+  if not work.turn(direction) or work.tuning == before.tuning { return none }
+  work.undo()
+  work
 }
 
 pub fn Workbench.pick_up(edit self, guest: Guest) {
