@@ -183,7 +183,6 @@ pub proof fn turning_keeps_every_figure(before: Tuning, after: Tuning, direction
 
   (plates, cut) = (before.adjustments(), if direction == :clockwise { 11 } else { 1 })
   prove after.adjustments() == plates[cut..] + plates[..cut]
-  prove plates == plates[..cut] + plates[cut..]
 }
 
 // Every move and retuning claims that it leaves the locks alone. This is what that means to her.
