@@ -3,7 +3,7 @@ import random
 import test_tabs { BrowserTab, css, open_tab, role }
 import ./helpers { SilentStrings, point_at_ring, score, use_piece }
 import ./rules/intervals { Interval, fifth }
-import ./rules/notes { Note }
+import ./rules/notes { Direction, Note }
 import ./rules/temperaments { Temperament }
 import ./sound/strings { Strings }
 import ./views/wording
@@ -62,6 +62,7 @@ type Step =
   | make_pure(Note)
   | push_note(Note)
   | push_wolf
+  | turn(Direction)
   | drag(Note, is_canceled: Bool)
   | pick(Temperament)
   | favor(chord: Note)
@@ -87,6 +88,11 @@ fn take_step(tab: BrowserTab, step: Step) {
     }
     :push_note(note) => tab.press_in("Pitch of {notes.name(note)}", "right")
     :push_wolf => if tab.count(css(".face.asleep")) == 0 { tab.press_in("The wolf", "left") }
+    :turn(direction) => {
+      plates = tab.texts(css(".plate text"))
+      tab.click("Turn {direction.name}")
+      expect tab.texts(css(".plate text")).sorted() == plates.sorted()
+    }
     :drag(note, is_canceled) => {
       tab.hover("Pitch of {notes.name(note)}")
       tab.pointer_down()
@@ -146,6 +152,7 @@ fn shuffled_steps(seed: u64) -> List<Step> {
       :make_pure(seats[2]),
       :push_note(seats[3]),
       :push_wolf,
+      :turn(Direction.all[turn % 2]),
       :drag(seats[6], false),
       :drag(seats[6], true),
       :pick(Temperament.all[rng.below(Temperament.all.size)]),
