@@ -47,6 +47,10 @@ pub view Explanation() {
       "Pull it away from the table for finer control. Click a plate to lock its fifth, and the two notes move as one."
     </p>
     <p>
+      "The historical tunings are centered near C. For a piece in a distant key, turn one round the table. "
+      "Each turn hands every plate’s figure to the next plate, unless that would move a locked interval."
+    </p>
+    <p>
       "Your computer’s keys play the keyboard, as marked. For the others, Tab to the keyboard, and use the arrow keys and Enter. "
       "The arrow keys move the note that you’ve picked by 15 units, or by one with Shift. Escape stops the music."
     </p>
