@@ -25,9 +25,11 @@ These are proved, for calls that return. No proof says what's drawn or heard, or
 
 - **The twelve adjustments are whole units that always total −720.** There are 720 units in the Pythagorean comma, and an adjustment is how much wider than pure a fifth is.
 - **Octaves stay pure.** The frequency that's worked out for a key is exactly twice that of the key an octave below.
-- **Locked intervals never move.** The page keeps its tuning in a `Workbench`. No move, drag, canceled drag or retuning there changes a locked interval, or adds or drops a lock, and a method that's added later has to prove the same. Locking or unlocking changes that one lock, and no pitch.
+- **Locked intervals never move.** The page keeps its tuning in a `Workbench`. No move, drag, canceled drag, turn or retuning there changes a locked interval, or adds or drops a lock, and a method that's added later has to prove the same. Locking or unlocking changes that one lock, and no pitch.
 - **Favoring and rounding never raise the error score unasked.** Both go by the chords that the page remembers, or by your piece's bars while it's in use, and rounding holds back just when the score would rise. The score is the root mean square error of the chords' fifths and thirds, rounded down. Finding those intervals and adding up their errors are only tested.
 - **The figure for a historical tuning is the score of the very tuning that picking it gives,** and it's marked just when no other is lower. That the page hands over the right tuning and chords, and draws each figure in the right row, is only tested.
+- **Turning only moves figures from plate to plate.** Each goes to the next plate in that direction, so none is made up or lost. The wolf goes with its figure, and A stays off 440 Hz only if some note is at its limit. A turn is refused, and nothing changes, just when no tuning with the same locks has those plates.
+- **One Undo takes back one turn exactly,** with every pitch, the locks and the wolf's seat, if the turn changed any pitch. That a turn which changes nothing is no step, and that Redo brings a turn back, are only tested.
 - **Using, transposing or putting away a piece changes no pitch or lock.** None of those steps calls any of the four methods that change a `Workbench`'s tuning. That the controls take just those steps is only tested.
 - A piece has 1 to 200 bars, none is left out, and it starts at a transposition of 0. Transposing moves each of its keys by just that many semitones. A bar's keys play the bass and the notes that were read for it, and no others, with the bass lowest. Reading those notes from your text is only tested.
 - No chord joins the list while a piece is in use.
@@ -43,6 +45,7 @@ The compiler checks the claims in app.stet that close off other routes:
 - Apart from Undo and Redo, only a plate or a padlock button changes a lock.
 - Only the code that empties the queue for legato adds a chord, favors, rounds without asking, or uses, transposes or puts away a piece.
 - Only the panel of historical tunings and the button "Round it anyway" can set a temperament whatever its score.
+- Only the two buttons for turning make a turn.
 
 They wouldn't stop state/bench.stet from putting back an old copy of its `Workbench`, since a var can't hold a `unique` value. Random sessions test for that. A new kind of retuning, or a further move after one, would need its own claim about the score.
 
@@ -53,12 +56,13 @@ These are only tested:
 - That favoring finds the best tuning, that rounding and the historical tunings reach their goals, and that a drag follows the pointer and snaps.
 - The formulas for errors, frequencies and beat rates, against known figures, and the score, against one that's worked out from the frequencies.
 - Each historical tuning, against the fifths that it's meant to narrow and its scale in cents.
+- Naming a turned tuning: every turn of every historical tuning, and each with any one note a unit sharp.
 - Reading a piece: every symbol on every root and bass, against a table of semitones, and the refusals. Also how notes are spelled, and that a piece comes back from its address.
 - That the retunings' search skips only moves that would raise its cost.
 - All that the page does with the rules: which move each control makes, which chords it remembers, what it draws, how fast strings throb, links, and rounding's question and its two scores. Random sessions read the locks and the score back from the screen as they go.
 - That legato playing is listed, scored and favored as detached playing is, against a plain model, on random performances and with buttons pressed while the list settles.
 - That a reload at any moment keeps the tuning and its locks, and that Undo and Escape put the wolf back.
-- That at 1280×800 the table, the keyboard, the score and its buttons show together, even with 200 bars.
+- That at 1280×800 the table, the buttons that turn it, the keyboard, the score and its buttons show together, even with 200 bars.
 - That the keyboard alone reaches every control, that the instrument never hides the focus, and that no message covers the instrument.
 - That the wolf's whole focus ring shows, which site/test/focus.mjs reads from pictures of the built page.
 - The sound, which site/test/sound.mjs records from the built page in Chromium. In meantone, all 49 keys and their octaves are in tune to half a unit. Ringing strings follow a change of tuning, released ones are damped, and five intervals beat within 0.1 a second of what the page shows. It doesn't judge the tone, or use a real audio device.
@@ -94,7 +98,7 @@ These are only tested:
 - **Locks stay where they are, and can stop a turn.** If a turn would change a locked fifth or third, it's refused, nothing moves, and the page says why. If every locked interval would be just as wide afterward, it goes ahead. The ticket for turning didn't mention locks, and any other way would move a locked interval, make up a figure, or send one to the wrong plate.
 - A turn is your own choice, so it doesn't ask even if the score rises.
 - Each turn is one step to undo, unless it changes nothing. In equal temperament, that's unless it brings A back to 440 Hz.
-- Ringing strings and the address follow it. Your chords, your piece and its transposition stay as they are, and music plays on.
+- Ringing strings and the address follow it, though the address still doesn't say which of several equally sour fifths has the wolf. Your chords, your piece and its transposition stay as they are, and music plays on.
 - A turn in the middle of a drag ends the drag, and turns the plates as they then show.
 - When the plates are those of a historical tuning turned, however you got there, the page says so, as in "Vallotti, turned 1 seat clockwise." It counts the shorter way round, and calls six seats clockwise. No historical tuning shows as picked then. Picking one still gives it unturned, and that's what its figure scores.
 
