@@ -21,25 +21,28 @@ It's written in Stet, whose pages are experimental. It has been tried only in Ch
 
 ## The rules, and what's proved
 
-These are proved, for calls that return. No proof says what's drawn or heard, or that a control makes the right move and no other.
+These rules are proved, apart from what each says is only tested. They share three gaps. No proof says what's drawn or heard, that a control makes the right move and no other, or that a reload or a link brings back what you had. Nor does one rule out a step that stops with an error or never ends.
 
-- **The twelve adjustments are whole units that always total −720.** There are 720 units in the Pythagorean comma, and an adjustment is how much wider than pure a fifth is.
+- **The twelve adjustments are whole units that always total −720.** There are 720 units in the Pythagorean comma, and an adjustment is how much wider than pure a fifth is. It's the figure on that fifth's plate.
 - **Octaves stay pure.** The frequency that's worked out for a key is exactly twice that of the key an octave below.
-- **Locked intervals never move.** The page keeps its tuning in a `Workbench`. No move, drag, canceled drag, turn or retuning there changes a locked interval, or adds or drops a lock, and a method that's added later has to prove the same. Locking or unlocking changes that one lock, and no pitch.
-- **Favoring and rounding never raise the error score unasked.** Both go by the chords that the page remembers, or by your piece's bars while it's in use, and rounding holds back just when the score would rise. The score is the root mean square error of the chords' fifths and thirds, rounded down. Finding those intervals and adding up their errors are only tested.
-- **The figure for a historical tuning is the score of the very tuning that picking it gives,** and it's marked just when no other is lower. That the page hands over the right tuning and chords, and draws each figure in the right row, is only tested.
-- **Turning only moves figures from plate to plate.** Each goes to the next plate in that direction, so none is made up or lost. The wolf goes with its figure, and A stays off 440 Hz only if some note is at its limit. A turn is refused, and nothing changes, just when no tuning with the same locks has those plates.
+- **Locked intervals never move.** No move, drag, canceled drag, turn or retuning changes a locked interval, or adds or drops a lock. Locking or unlocking changes that one lock, and no pitch.
+- **Favoring and rounding never raise the error score unasked.** The score is the root mean square error of the chords' fifths and thirds, rounded down. The rule is proved for whichever chords are being scored. That those are the ones you played, or your piece's bars while it's in use, is only tested. So are finding their intervals, adding up the errors, and that rounding doesn't ask when it needn't.
+- **The score beside a historical tuning is that of the very tuning that picking it gives,** and it's starred just when no other is lower. That it's worked out for your present locks and chords is only tested.
+- **Turning only moves figures from plate to plate.** Each goes to the next plate in that direction, so none is made up or lost. The wolf goes with its figure, and A comes as near to 440 Hz as the limits allow. A turn is refused, and nothing changes, just when it would change a locked interval.
 - **One Undo takes back one turn exactly,** with every pitch, the locks and the wolf's seat, if the turn changed any pitch. That a turn which changes nothing is no step, and that Redo brings a turn back, are only tested.
-- **Using, transposing or putting away a piece changes no pitch or lock.** None of those steps calls any of the four methods that change a `Workbench`'s tuning. That the controls take just those steps is only tested.
-- A piece has 1 to 200 bars, none is left out, and it starts at a transposition of 0. Transposing moves each of its keys by just that many semitones. A bar's keys play the bass and the notes that were read for it, and no others, with the bass lowest. Reading those notes from your text is only tested.
-- No chord joins the list while a piece is in use.
-- The sourest major third is one that no other is further from pure than, and the first such from C.
-- While a key may yet prove to be legato, what you do waits in a queue. That loses and repeats nothing, lets only a key's release go out of turn, and is never held up by a press that's 300 ms old. Which releases it moves, and that the page empties it in time, are only tested.
+- **Using, transposing or putting away a piece changes no pitch or lock.**
+- A piece has 1 to 200 bars, and starts at a transposition of 0. Transposing keeps every bar, and moves each of its keys by just that many semitones. A bar's keys are its notes and no others, with the bass lowest. That each chord you write becomes a bar, and has the right notes, is only tested.
+- No chord joins the list of chords played while a piece is in use.
+- The third that's named as sourest is the major third furthest from pure. In a tie, it's the first clockwise from C.
+- While the page works out whether you played legato, your keys and buttons wait in a queue. None is lost or repeated, only a key's release can go out of turn, and each is free to leave once those ahead have gone and it's 300 ms old. Which releases go early, and that the page empties the queue in time, are only tested.
 - Moving a note takes along just the notes that locks tie to it, and stops short only at a limit.
 - Making an interval pure moves only its two notes and those tied to them. It's refused, and nothing moves, just when no way of moving those would do.
-- The wolf is a fifth that no other is sourer than, and there's none just when all are under 300 units from pure. Moving it swaps two fifths' errors and leaves the other ten. It's refused a seat, and nothing moves, just when no tuning within the locks and limits has that swap. A drag makes just that one swap, or none, whichever seats it crosses.
+- The wolf is the sourest fifth, and it's asleep just when all are under 300 units from pure.
+- Moving the wolf swaps two plates' figures, and leaves the other ten. A swap is refused, and nothing moves, just when the locks and limits rule it out. A drag makes one swap or none, whichever seats it crosses. That a drag or an arrow key takes a seat that's allowed is only tested.
 
-The compiler checks the claims in app.stet that close off other routes:
+In the code, the tuning is kept in a `Workbench`. Any method that's added to it has to prove the rule for locks too.
+
+The compiler also checks the claims in app.stet, which stop the page from going round these rules:
 
 - A `Workbench` is made only as the page opens.
 - Apart from Undo and Redo, only a plate or a padlock button changes a lock.
@@ -61,7 +64,7 @@ These are only tested:
 - That the retunings' search skips only moves that would raise its cost.
 - All that the page does with the rules: which move each control makes, which chords it remembers, what it draws, how fast strings throb, links, and rounding's question and its two scores. Random sessions read the locks and the score back from the screen as they go.
 - That legato playing is listed, scored and favored as detached playing is, against a plain model, on random performances and with buttons pressed while the list settles.
-- That a reload at any moment keeps the tuning and its locks, and that Undo and Escape put the wolf back.
+- That a reload keeps the tuning and its locks, and that Undo and Escape put the wolf back. The tests miss two bugs, which are in REVIEWS.md: a reload within 300 ms of a change can lose your latest changes, and going Back from a link can lose your piece.
 - That at 1280×800 the table, the buttons that turn it, the keyboard, the score and its buttons show together, even with 200 bars.
 - That the keyboard alone reaches every control, that the instrument never hides the focus, and that no message covers the instrument.
 - That the wolf's whole focus ring shows, which site/test/focus.mjs reads from pictures of the built page.
