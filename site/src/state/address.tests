@@ -1,8 +1,8 @@
 import random
 import test_tabs { BrowserTab, css, open_tab, wait }
 import ../helpers {
-  SilentStrings, bars, equal, meantone, open_in_equal_temperament, open_with_piece, plates, score,
-  use_piece,
+  SilentStrings, bars, equal, meantone, open_in_equal_temperament, open_with_piece, picked, plates,
+  score, story, use_piece,
 }
 import ../sound/strings { Strings }
 
@@ -108,6 +108,61 @@ test "a link that differs only in its piece opens as it's written" {
   tab.visit("{equal_link}#{fragment}")
   wait(400ms)
   expect plates(tab) == equal and bars(tab) == listed
+}
+
+const vallotti_link = "/?tuning=180.120.60.0.-60.-120.-60.0.60.120.180.240"
+const friends_link = vallotti_link + "#piece=C%20F%20G&transpose=0"
+
+fn bar_names(tab: BrowserTab) -> Text { tab.texts(css(".bar b")).join(" ") }
+
+test "Back and Forward bring back her piece and her friend's, each in its own tuning" {
+  set_time_limit(120s)
+  tab = open_with_piece("Ab Db Eb7 Ab")
+  tab.click("Vallotti")
+  expect score(tab) == "466"
+  wait(1s)
+  tab.visit(friends_link)
+  tab.click("Turn clockwise")
+  expect score(tab) == "224"
+  wait(each(1s, 100ms))
+  tab.back()
+  expect picked(tab) == ["Vallotti"] and bar_names(tab) == "A♭ D♭ E♭7 A♭" and score(tab) == "466"
+  tab.forward()
+  expect bar_names(tab) == "C F G" and score(tab) == "224"
+  expect story(tab) == "Vallotti, turned 1 seat clockwise."
+  tab.back()
+  tab.click("Turn clockwise")
+  tab.reload()
+  expect bar_names(tab) == "A♭ D♭ E♭7 A♭" and score(tab) == "528"
+}
+
+test "Back takes away a friend's piece, if she had none" {
+  tab = open_tab("/")
+  tab.set_frame_rate(2)
+  tab.click("Vallotti")
+  wait(1s)
+  tab.visit(friends_link)
+  tab.click("Turn clockwise")
+  wait(1s)
+  tab.back()
+  expect picked(tab) == ["Vallotti"] and bars(tab) == ""
+}
+
+test "a link that she left just after a change opens as it's written, and Back has the change" {
+  set_time_limit(120s)
+  (address, name) = each((vallotti_link, "Vallotti"), ("/", "Quarter-comma meantone"))
+  tab = open_tab(address)
+  tab.set_frame_rate(2)
+  tab.click("Turn clockwise")
+  wait(150ms)
+  tab.visit(equal_link)
+  wait(3s)
+  tab.visit(address)
+  wait(1s)
+  expect picked(tab) == [name] and tab.address() == address
+  tab.back()
+  tab.back()
+  expect story(tab) == "{name}, turned 1 seat clockwise."
 }
 
 type Step = push_note | lock | undo | pause | reload | open_link | use_piece | transpose | put_away

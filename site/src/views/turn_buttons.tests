@@ -1,7 +1,7 @@
 import test_tabs { BrowserTab, css, open_blank_tab, open_tab, wait }
 import ../helpers {
   SilentStrings, bars, equal, figures, meantone, open_in_equal_temperament, open_with_piece,
-  picture, plates, played, plucked, point_at_ring, pull, ringing, score, wolf_report,
+  picked, picture, plates, played, plucked, point_at_ring, pull, ringing, score, story, wolf_report,
 }
 import ../rules/notes { Note }
 import ../sound/strings { Strings }
@@ -15,10 +15,6 @@ fn turn(tab: BrowserTab, direction: Str, times: Size = 1) {
 fn meantone_with_wolf_at(seat: Note) -> Text {
   List.filled_by(12, root => if root == seat { "+1095" } else { "−165" }).join(" ")
 }
-
-fn picked(tab: BrowserTab) -> List<Text> { tab.texts(css(".choices [aria-pressed=true] .name")) }
-
-fn story(tab: BrowserTab) -> Text { tab.texts(css(".story")).join("") }
 
 test "a turn takes the wolf out of a ringing chord, and Undo puts it back" {
   tab = open_tab("/")
