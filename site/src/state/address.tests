@@ -202,3 +202,70 @@ test "a reload at any moment loses nothing, and the address soon catches up" {
   wait(400ms)
   expect shown(open_tab(tab.address(), browser: "friend")) == shown(tab)
 }
+
+// What a tab's history should be: each place that she has been, as she left it.
+data Trail { places: List<(Text, Int, Text)>, at: Int = 0 }
+
+type Move = change | pause | reload | back | forward | open_old_link | open_near_link
+
+fn change(tab: BrowserTab, choice: Int) {
+  match choice {
+    0 => tab.click("Lock the plate G–D")
+    1 => use_piece(tab, "Ab Db")
+    2 if tab.is_visible("Transpose") => tab.type("Transpose", "+3")
+    3 if tab.is_enabled("Put it away") => tab.click("Put it away")
+    else => tab.press_in("Pitch of A", "right")
+  }
+}
+
+// A link says whatever it opens in a browser that has never seen the page.
+fn meaning_of(address: Str) -> (Text, Int, Text) {
+  stranger = open_tab(address, browser: "stranger")
+  meaning = shown(stranger)
+  stranger.close()
+  meaning
+}
+
+test "wherever she goes, each place is as she left it, and each link opens just what it says" {
+  set_time_limit(5m)
+  var rng = random.new(each(1, 2, 3, 4))
+  tab = open_tab(vallotti_link)
+  tab.set_frame_rate(1)
+  var trail = Trail { places: [shown(tab)] }, addresses = List<Text>()
+  var moves = List.filled_by(49, at => Move.all[at % Move.all.size]) + List.filled(14, Move.change)
+  rng.shuffle(edit moves)
+  for move in moves {
+    addresses.push(tab.address())
+    match move {
+      :change => {
+        change(tab, rng.below(6))
+        trail.places[trail.at] = shown(tab)
+      }
+      :pause => wait(400ms)
+      :reload => tab.reload()
+      :back => if trail.at > 0 {
+        tab.back()
+        trail.at -= 1
+      }
+      :forward => if trail.at < trail.places.size - 1 {
+        tab.forward()
+        trail.at += 1
+      }
+      :open_old_link | :open_near_link => {
+        // A browser goes to a near link, and back from it, without loading the page.
+        fragment = ["top", "piece=C%20F&transpose=0", "piece=Am&transpose=2"][rng.below(3)]
+        near = "{tab.address().cut('#').0}#{fragment}"
+        address = if move == :open_near_link { near } else { addresses[rng.below(addresses.size)] }
+
+        // Browsers differ on whether the present address makes a new place in the history.
+        if address == tab.address() { continue }
+        tab.visit(address)
+        trail.at += 1
+        trail.places.truncate(trail.at)
+        trail.places.push(meaning_of(address))
+      }
+    }
+
+    expect shown(tab) == trail.places[trail.at]
+  }
+}
