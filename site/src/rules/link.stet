@@ -12,6 +12,12 @@ pub fn address_of(tuning: Tuning, piece: OwnPiece?) -> Href {
 
 pub fn mentions_piece(fragment: Str) -> Bool { fragment.starts_with("piece=") }
 
+// The fragment of that address, once it's decoded.
+pub fn write_piece(piece: OwnPiece?) -> Text {
+  in_use = piece else return ""
+  "piece={in_use.text}&transpose={in_use.transposition}"
+}
+
 pub fn parse_piece(fragment: Str) -> OwnPiece? {
   (text, semitones) = (try fragment.strip_prefix("piece=")).cut_text("&transpose=")
   var piece = OwnPiece.parse(text) catch _ { return none }

@@ -1,4 +1,4 @@
-// Keeps the tuning and her piece in the page's address, for a reload or a friend.
+// Keeps the tuning and her piece in the page's address, for a reload, Back or a friend.
 import browser
 import router
 import widgets/toasts
@@ -9,60 +9,111 @@ import ../rules/tuning { Tuning }
 import ./bench
 import ./stand
 
-// The tab keeps a change here until the address has it. The key names the address that the change
-// replaces, so any other link opens as it's written.
-fn pending_key() -> Text {
-  "tuning after {router.query("tuning") else ""}{router.fragment()}"
+// What an address says, before it's read.
+data Link { tuning_text: Text?, fragment: Text }
+
+fn Link.tuning(self) -> Tuning {
+  link.parse(@tuning_text else "") else Temperament.meantone.tuning()
 }
 
-fn latest_link() -> Text? { Storage.get(:tab, pending_key()) else router.query("tuning") }
+fn Link.piece(self) -> OwnPiece? { link.parse_piece(@fragment) }
 
-fn tuning_of(text: Text?) -> Tuning { link.parse(text else "") else Temperament.meantone.tuning() }
+fn Link.has_damaged_piece(self) -> Bool { link.mentions_piece(@fragment) and @piece() is none }
 
-pub fn opening_tuning() -> Tuning { tuning_of(latest_link()) }
+// The place in the tab's history whose work the page is showing.
+var home = place()
 
-pub fn linked_piece() -> OwnPiece? { link.parse_piece(router.fragment()) }
+// The address is another place's, so nothing may be written to it while that place is loaded.
+var is_leaving = false
 
-fn set_pending(text: Str?) { _ = Storage.set(:tab, pending_key(), text) }
+fn place() -> Text? {
+  if window.supports("navigation") { window.navigation.current_entry?.key } else { none }
+}
+
+// The tab keeps a change until the address has it. It's kept by its place, and not by the address
+// that it replaces, which she may open again as a link.
+fn keep(text: Str?) { _ = Storage.set(:tab, "work at {place() else return}", text) }
+
+fn kept_link() -> Link? {
+  text = try Storage.get(:tab, "work at {try place()}")
+  (tuning_text, fragment) = text.cut('#')
+  Link { tuning_text, fragment: try fragment }
+}
+
+fn written_link() -> Link {
+  Link { tuning_text: router.query("tuning"), fragment: router.fragment() }
+}
+
+fn latest_link() -> Link { kept_link() else written_link() }
+
+// A link to the present address takes over its place, and mustn't get what was kept there.
+fn opening_link() -> Link {
+  if latest_link() != written_link() and is_returning() { latest_link() } else { written_link() }
+}
+
+fn is_returning() -> Bool {
+  window.navigation.activation?.navigation_type is some(:reload | :traverse)
+}
+
+pub fn opening_tuning() -> Tuning { opening_link().tuning() }
+
+pub fn opening_piece() -> OwnPiece? { opening_link().piece() }
+
+fn is_showing(work: Link) -> Bool {
+  work.tuning() == bench.resting_tuning and work.piece() == stand.piece
+}
 
 fn show_in_address() {
-  set_pending(none)
-  router.replace(link.address_of(bench.tuning, stand.piece))
+  if @is_leaving { return }
+  keep(none)
+  router.replace(link.address_of(bench.resting_tuning, stand.piece))
 }
 
 task report_damage {
-  if latest_link() is some(text) and link.parse(text) is none {
+  opened = opening_link()
+  if opened.tuning_text is some(text) and link.parse(text) is none {
     toasts.show("That link’s tuning couldn’t be read, so here is meantone.", kind: :warning)
   }
 
-  if link.mentions_piece(router.fragment()) and linked_piece() is none {
+  if opened.has_damaged_piece() {
     toasts.show("That link’s piece couldn’t be read.", kind: :warning)
   }
 }
 
-// A browser doesn't load a link that differs from the present address only after its "#".
-task open_other_links {
+// A browser doesn't load a link that differs from the present address only after its "#". Nor does
+// it load when she goes Back or Forward between the two, however their addresses have changed
+// since.
+task follow_history {
+  run while not @is_leaving
+
   loop {
-    await Window.wait_for(["hashchange"])
-    if link.mentions_piece(router.fragment()) or stand.is_in_use { window.location.reload() }
+    await Window.wait_for(["popstate"])
+    is_link_in_same_place = place() == @home
+    if is_link_in_same_place { keep(none) }
+    arrived = latest_link()
+    (@home, @is_leaving) = (place(), arrived.has_damaged_piece() or not is_showing(arrived))
   }
 }
 
-task follow_piece {
-  restart on stand.piece
+// If she moves on before the page has come, the browser gives up loading it.
+task load_afresh {
+  run while @is_leaving
 
-  if stand.piece != linked_piece() { show_in_address() }
+  loop {
+    window.location.reload()
+    await Window.wait_for(["popstate", "pageshow"])
+  }
 }
 
-task follow_tuning {
-  run while bench.drag is none
-  restart on bench.tuning
+task follow_work {
+  run while not @is_leaving
+  restart on @home, bench.resting_tuning, stand.piece
 
-  if bench.tuning == tuning_of(router.query("tuning")) { return set_pending(none) }
-  set_pending(link.write(bench.tuning))
+  if is_showing(written_link()) { return keep(none) }
+  keep("{link.write(bench.resting_tuning)}#{link.write_piece(stand.piece)}")
 
   // Browsers limit how often an address can change, and an arrow key repeats faster than that.
-  await sleep(300ms)
+  if stand.piece == written_link().piece() { await sleep(300ms) }
   show_in_address()
 }
 
@@ -70,7 +121,8 @@ pub action copy_link() {
   skip if running
 
   show_in_address()
-  is_copied = await Clipboard.write(window.location.href)
+  address = link.address_of(bench.tuning, stand.piece)
+  is_copied = await Clipboard.write("{window.origin}{window.location.pathname}{address}")
   what = if stand.is_in_use { "this tuning and your piece" } else { "this tuning" }
   toasts.show(
     if is_copied { "Copied a link to {what}." } else { "Copy the link from the address bar." }

@@ -2,7 +2,7 @@
 import ../rules/own_piece { OwnPiece, Transposition }
 import ./address
 
-pub var piece: OwnPiece? = address.linked_piece()
+pub var piece: OwnPiece? = address.opening_piece()
 
 // Whether it's the one that's picked in the list of pieces.
 pub var is_picked = @piece is not none
