@@ -5,11 +5,13 @@ import { mkdtemp, readFile, rm } from "node:fs/promises";
 import { createServer } from "node:http";
 import { tmpdir } from "node:os";
 import { extname, join } from "node:path";
+import { setTimeout as sleep } from "node:timers/promises";
 
-async function serve(site) {
+async function serve(site, network) {
   const types = { ".html": "text/html", ".js": "text/javascript", ".css": "text/css" };
   const server = createServer(async (request, response) => {
     const { pathname } = new URL(request.url, "file:///");
+    if (pathname === "/") await sleep(network.delay);
     const file = join(site, pathname === "/" ? "index.html" : pathname);
     const body = await readFile(file).catch(() => null);
     response.writeHead(body ? 200 : 404, { "content-type": types[extname(file)] ?? "text/plain" });
@@ -66,7 +68,9 @@ async function startChromium() {
 }
 
 export async function openChromium(site) {
-  const address = await serve(site);
+  // A test can set how many milliseconds the page's HTML takes to arrive.
+  const network = { delay: 0 };
+  const address = await serve(site, network);
   const chromium = await startChromium();
   const { targetId } = await chromium.send("Target.createTarget", { url: "about:blank" });
   const { sessionId } = await chromium.send("Target.attachToTarget", { targetId, flatten: true });
@@ -92,5 +96,5 @@ export async function openChromium(site) {
     while (!await inPage(() => document.querySelector(".key") !== null)) await nextFrame();
   }
 
-  return { send, inPage, nextFrame, load, close: chromium.close };
+  return { address, network, send, inPage, nextFrame, load, close: chromium.close };
 }

@@ -1,0 +1,62 @@
+#!/usr/bin/env node
+// Reloads and goes Back while the page is slow to arrive. In the page tests, it arrives at once.
+// To run it alone: stet build && SITE=site/tmp/site site/test/reload.mjs
+import assert from "node:assert/strict";
+import { after, beforeEach, test } from "node:test";
+import { setTimeout as sleep } from "node:timers/promises";
+import { openVisitor, vallottiLink } from "./visitor.mjs";
+
+const { network, send, inPage, load, close, text, becomes, click, plates } =
+  await openVisitor(process.env.SITE);
+after(close);
+beforeEach(() => { network.delay = 0; });
+
+// The old page goes on showing while the new one is on its way, so it's marked to tell them apart.
+async function reload() {
+  await inPage(() => { window.isOld = true; });
+  await send("Page.reload");
+  await becomes(() => inPage(() => !window.isOld && document.querySelector(".key") !== null), true);
+}
+
+async function pressShiftLeft() {
+  for (const type of ["keyDown", "keyUp"]) {
+    await send("Input.dispatchKeyEvent", { type, key: "ArrowLeft", code: "ArrowLeft", modifiers: 8 });
+  }
+}
+
+for (const [delay, pause] of [[400, 0], [400, 100], [400, 250], [1500, 100]]) {
+  test(`four turns survive a reload that comes after ${pause} ms and takes ${delay}`, async () => {
+    await load();
+    await click("Vallotti");
+    await sleep(1000);
+    network.delay = delay;
+    for (const wait of [150, 150, 150, pause]) {
+      await click("Turn anticlockwise");
+      await sleep(wait);
+    }
+
+    await reload();
+    assert.equal(await text(".story"), "Vallotti, turned 4 seats anticlockwise.");
+  });
+}
+
+test("a new lock survives a slow reload", async () => {
+  await load(vallottiLink);
+  network.delay = 400;
+  await click("Lock the plate C–G");
+  await sleep(100);
+  await reload();
+  const locked = () => document.querySelector(".plate[aria-pressed=true]")?.ariaLabel;
+  assert.equal(await inPage(locked), "Lock the plate C–G");
+});
+
+test("300 presses of an arrow key survive a slow reload", async () => {
+  await load("?tuning=0.0.0.0.0.0.0.0.0.0.0.0");
+  network.delay = 400;
+  await inPage(() => document.querySelector("[aria-label='Pitch of E']").focus());
+  for (let presses = 0; presses < 300; presses++) await Promise.all([pressShiftLeft(), sleep(33)]);
+  const expected = "−60 −60 −60 −360 +240" + " −60".repeat(7);
+  await becomes(plates, expected);
+  await reload();
+  assert.equal(await plates(), expected);
+});
