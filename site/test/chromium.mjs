@@ -11,7 +11,11 @@ async function serve(site, network) {
   const types = { ".html": "text/html", ".js": "text/javascript", ".css": "text/css" };
   const server = createServer(async (request, response) => {
     const { pathname } = new URL(request.url, "file:///");
-    if (pathname === "/") await sleep(network.delay);
+    if (pathname === "/") {
+      await network.meanwhile?.();
+      await sleep(network.delay);
+    }
+
     const file = join(site, pathname === "/" ? "index.html" : pathname);
     const body = await readFile(file).catch(() => null);
     response.writeHead(body ? 200 : 404, { "content-type": types[extname(file)] ?? "text/plain" });
@@ -68,8 +72,8 @@ async function startChromium() {
 }
 
 export async function openChromium(site) {
-  // A test can set how many milliseconds the page's HTML takes to arrive.
-  const network = { delay: 0 };
+  // A test can set how many milliseconds the page's HTML takes to arrive, and what she does first.
+  const network = { delay: 0, meanwhile: null };
   const address = await serve(site, network);
   const chromium = await startChromium();
   const { targetId } = await chromium.send("Target.createTarget", { url: "about:blank" });

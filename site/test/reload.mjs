@@ -1,28 +1,15 @@
 #!/usr/bin/env node
-// Reloads and goes Back while the page is slow to arrive. In the page tests, it arrives at once.
+// Reloads while the page is slow to arrive. In the page tests, it arrives at once.
 // To run it alone: stet build && SITE=site/tmp/site site/test/reload.mjs
 import assert from "node:assert/strict";
 import { after, beforeEach, test } from "node:test";
 import { setTimeout as sleep } from "node:timers/promises";
 import { openVisitor, vallottiLink } from "./visitor.mjs";
 
-const { network, send, inPage, load, close, text, becomes, click, plates } =
+const { network, inPage, load, reload, close, text, becomes, click, pressShiftLeft, plates } =
   await openVisitor(process.env.SITE);
 after(close);
 beforeEach(() => { network.delay = 0; });
-
-// The old page goes on showing while the new one is on its way, so it's marked to tell them apart.
-async function reload() {
-  await inPage(() => { window.isOld = true; });
-  await send("Page.reload");
-  await becomes(() => inPage(() => !window.isOld && document.querySelector(".key") !== null), true);
-}
-
-async function pressShiftLeft() {
-  for (const type of ["keyDown", "keyUp"]) {
-    await send("Input.dispatchKeyEvent", { type, key: "ArrowLeft", code: "ArrowLeft", modifiers: 8 });
-  }
-}
 
 for (const [delay, pause] of [[400, 0], [400, 100], [400, 250], [1500, 100]]) {
   test(`four turns survive a reload that comes after ${pause} ms and takes ${delay}`, async () => {

@@ -31,6 +31,18 @@ export async function openVisitor(site) {
     }
   }
 
+  // The old page goes on showing while the new one is on its way, so it's marked to tell them apart.
+  async function reload() {
+    await inPage(() => { window.isOld = true; });
+    await send("Page.reload");
+    await becomes(() => inPage(() => !window.isOld && !!document.querySelector(".key")), true);
+  }
+
+  async function pressShiftLeft() {
+    const key = { key: "ArrowLeft", code: "ArrowLeft", modifiers: 8 };
+    for (const type of ["keyDown", "keyUp"]) await send("Input.dispatchKeyEvent", { type, ...key });
+  }
+
   const middleOf = label => inPage(label => {
     const control = Array.from(document.querySelectorAll("button, [aria-label]"))
       .find(it => (it.ariaLabel ?? it.textContent.trim()) === label);
@@ -47,7 +59,7 @@ export async function openVisitor(site) {
   }
 
   return {
-    ...browser, text, becomes, middleOf, mouse, clickAt,
+    ...browser, text, becomes, reload, pressShiftLeft, middleOf, mouse, clickAt,
     plates: () => text(".plate text"),
     click: async label => clickAt(await middleOf(label)),
   };
