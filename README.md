@@ -21,7 +21,7 @@ It's written in Stet, whose pages are experimental. It has been tried only in Ch
 
 ## The rules, and what's proved
 
-These rules are proved, apart from what each says is only tested. They share three gaps. No proof says what's drawn or heard, that a control makes the right move and no other, or that a reload or a link brings back what you had. Nor does one rule out a step that stops with an error or never ends.
+These rules are proved, apart from what each says is only tested. They share three gaps. No proof says what's drawn or heard, that a control makes the right move and no other, or that a reload, Back or a link brings back what you had. Nor does one rule out a step that stops with an error or never ends.
 
 - **The twelve adjustments are whole units that always total −720.** There are 720 units in the Pythagorean comma, and an adjustment is how much wider than pure a fifth is. It's the figure on that fifth's plate.
 - **Octaves stay pure.** The frequency that's worked out for a key is exactly twice that of the key an octave below.
@@ -64,7 +64,8 @@ These are only tested:
 - That the retunings' search skips only moves that would raise its cost.
 - All that the page does with the rules: which move each control makes, which chords it remembers, what it draws, how fast strings throb, links, and rounding's question and its two scores. Random sessions read the locks and the score back from the screen as they go.
 - That legato playing is listed, scored and favored as detached playing is, against a plain model, on random performances and with buttons pressed while the list settles.
-- That a reload keeps the tuning and its locks, and that Undo and Escape put the wolf back. The tests miss two bugs, which are in REVIEWS.md: a reload within 300 ms of a change can lose your latest changes, and going Back from a link can lose your piece.
+- That a reload, Back or Forward brings back what you left, and that a link opens just what it says. Random sessions check that against a plain list. site/test/reload.mjs and leaving.mjs try it on the built page with a slow network, and make changes while a page is on its way.
+- That Undo and Escape put the wolf back.
 - That at 1280×800 the table, the buttons that turn it, the keyboard, the score and its buttons show together, even with 200 bars.
 - That the keyboard alone reaches every control, that the instrument never hides the focus, and that no message covers the instrument.
 - That the wolf's whole focus ring shows, which site/test/focus.mjs reads from pictures of the built page.
@@ -90,8 +91,10 @@ These are only tested:
 - A string throbs at most 25 times a second, though the figure beside it is the true rate. Above 16, it's drawn as a buzz, and its swing is shallow. A screen needs more than 50 frames a second to show the fastest at their own rate.
 - A silent string throbs as it would from the octave below middle C. Where a chord doubles a note, the string follows the pair of keys whose beating overtones are lowest.
 - If your device asks for reduced motion, strings show their sourness by width and color alone.
-- A reload keeps the tuning, its locks and the piece in use, but not the chords played or the undo history.
-- The address keeps the tuning and its locks. It follows 300 ms after the last change, and until then the tab's session storage has them.
+- A reload, Back or Forward brings back the tuning, its locks, the piece in use and its transposition, as you left them there. A reload doesn't keep the chords played or the undo history, and nor does Back or Forward if the page has to be loaded again.
+- A link opens just what it says, whatever you did before in that tab.
+- The address keeps the tuning and its locks, and follows 300 ms after the last change. The tab's session storage has each change at once, under its place in the history. If that storage is full, or the browser has no Navigation API to name the place, the address follows as fast as the browser allows and is all that's kept.
+- On a slow connection, the page that you've left by Back, Forward or a link to another piece goes on showing until the next one comes. What you do on it meanwhile may not be kept.
 - Undo goes back a million steps, and each repeat of an arrow key is one.
 
 ## Turning a tuning

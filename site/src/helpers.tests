@@ -7,7 +7,9 @@ pub fn plates(tab: BrowserTab) -> Text { tab.texts(css(".plate text")).join(" ")
 
 pub fn wolf_report(tab: BrowserTab) -> Text { tab.texts(css(".wolf-report strong")).join("") }
 
-pub fn picked(tab: BrowserTab) -> List<Text> { tab.texts(css(".choices [aria-pressed=true] .name")) }
+pub fn picked(tab: BrowserTab) -> List<Text> {
+  tab.texts(css(".choices [aria-pressed=true] .name"))
+}
 
 pub fn story(tab: BrowserTab) -> Text { tab.texts(css(".story")).join("") }
 

@@ -1,8 +1,8 @@
 #!/usr/bin/env node
-// Leaves the page in every way, straight after a run of changes and with a slow network. A long run
-// uses up the changes of address that a browser allows, so the address is behind as she leaves.
+// Leaves the page in every way, on a slow network and before the address has her latest changes.
 // To run it alone: stet build && SITE=site/tmp/site site/test/leaving.mjs
 import { after, test } from "node:test";
+import { setTimeout as sleep } from "node:timers/promises";
 import { openVisitor } from "./visitor.mjs";
 
 const { address, network, send, inPage, load, reload, close, text, becomes, pressShiftLeft } =
@@ -24,15 +24,21 @@ async function expectWork(pitch, chord) {
   await becomes(read, { pitch, chord, linked: [pitch, piece(chord)] });
 }
 
+// This runs in the page, where a press needn't wait for a frame.
 async function lowerE(presses) {
-  for (let count = 0; count < presses; count++) await pressShiftLeft();
+  document.querySelector("[aria-label='Pitch of E']").focus();
+  for (let count = 0; count < presses; count++) {
+    const key = { key: "ArrowLeft", shiftKey: true, bubbles: true };
+    document.activeElement.dispatchEvent(new KeyboardEvent("keydown", key));
+    await new Promise(resume => setTimeout(resume));
+  }
 }
 
 // She presses the key three more times on the old page, before the new one comes.
 function pressWhileLoading() {
-  network.meanwhile = () => {
+  network.meanwhile = async () => {
     network.meanwhile = null;
-    return lowerE(3);
+    for (let count = 0; count < 3; count++) await pressShiftLeft();
   };
 }
 
@@ -81,6 +87,21 @@ const ways = {
     await expectWork(pitch, "G");
   },
 
+  async "Back, and Forward before that place comes"(pitch) {
+    network.meanwhile = async () => {
+      network.meanwhile = null;
+      await sleep(600);
+      await go(1);
+    };
+
+    await inPage(() => { window.isOld = true; });
+    await go(-1);
+    await becomes(() => inPage(() => window.isOld), undefined);
+    await expectWork(pitch, "G");
+    await go(-1);
+    await expectWork(0, "C");
+  },
+
   async "a link to another piece, and Back"(pitch) {
     const link = (await presentAddress()).replace(piece("G"), piece("F"));
     await send("Page.navigate", { url: link });
@@ -103,17 +124,14 @@ const ways = {
 };
 
 for (const [way, leave] of Object.entries(ways)) {
-  for (const presses of [1, 60]) {
-    test(`after a run of ${presses}, her work is right through ${way}`, async () => {
-      Object.assign(network, { delay: 0, meanwhile: null });
-      const equal = "?tuning=0.0.0.0.0.0.0.0.0.0.0.0";
-      await goElsewhere();
-      await load(equal + piece("C"));
-      await load(equal + piece("G"));
-      await inPage(() => document.querySelector("[aria-label='Pitch of E']").focus());
-      network.delay = 600;
-      await lowerE(presses);
-      await leave(-presses);
-    });
-  }
+  test(`straight after a run of presses, her work is right through ${way}`, async () => {
+    Object.assign(network, { delay: 0, meanwhile: null });
+    const equal = "?tuning=0.0.0.0.0.0.0.0.0.0.0.0";
+    await goElsewhere();
+    await load(equal + piece("C"));
+    await load(equal + piece("G"));
+    network.delay = 600;
+    await inPage(lowerE, 60);
+    await leave(-60);
+  });
 }

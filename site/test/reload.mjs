@@ -6,10 +6,12 @@ import { after, beforeEach, test } from "node:test";
 import { setTimeout as sleep } from "node:timers/promises";
 import { openVisitor, vallottiLink } from "./visitor.mjs";
 
-const { network, inPage, load, reload, close, text, becomes, click, pressShiftLeft, plates } =
-  await openVisitor(process.env.SITE);
+const {
+  network, inPage, load, reload, close, text, plates, becomes, middleOf, click, clickAt,
+  pressShiftLeft,
+} = await openVisitor(process.env.SITE);
 after(close);
-beforeEach(() => { network.delay = 0; });
+beforeEach(() => Object.assign(network, { delay: 0, meanwhile: null }));
 
 for (const [delay, pause] of [[400, 0], [400, 100], [400, 250], [1500, 100]]) {
   test(`four turns survive a reload that comes after ${pause} ms and takes ${delay}`, async () => {
@@ -46,4 +48,31 @@ test("300 presses of an arrow key survive a slow reload", async () => {
   await becomes(plates, expected);
   await reload();
   assert.equal(await plates(), expected);
+});
+
+test("what she does while a reload is on its way survives it, even a change undone", async () => {
+  await load(vallottiLink);
+  const [turn, undo] = [await middleOf("Turn clockwise"), await middleOf("Undo")];
+  network.delay = 100;
+  network.meanwhile = async () => {
+    await clickAt(turn);
+    await sleep(500);
+    await clickAt(turn);
+    await clickAt(undo);
+  };
+
+  await reload();
+  assert.equal(await text(".story"), "Vallotti, turned 1 seat clockwise.");
+});
+
+test("a link to the present address is no reload, and opens as it's written", async () => {
+  await load(vallottiLink);
+  const vallotti = await plates();
+  await inPage(() => document.querySelector("[aria-label='Pitch of E']").focus());
+  Object.assign(network, { delay: 100, meanwhile: pressShiftLeft });
+  await load(vallottiLink);
+  assert.equal(await plates(), vallotti);
+  network.meanwhile = null;
+  await reload();
+  assert.equal(await plates(), vallotti);
 });

@@ -40,7 +40,8 @@ export async function openVisitor(site) {
 
   async function pressShiftLeft() {
     const key = { key: "ArrowLeft", code: "ArrowLeft", modifiers: 8 };
-    for (const type of ["keyDown", "keyUp"]) await send("Input.dispatchKeyEvent", { type, ...key });
+    const sent = ["keyDown", "keyUp"].map(type => send("Input.dispatchKeyEvent", { type, ...key }));
+    await Promise.all(sent);
   }
 
   const middleOf = label => inPage(label => {

@@ -30,12 +30,19 @@ fn place() -> Text? {
   if window.supports("navigation") { window.navigation.current_entry?.key } else { none }
 }
 
-// The tab keeps a change until the address has it. It's kept by its place, and not by the address
-// that it replaces, which she may open again as a link.
-fn keep(text: Str?) { _ = Storage.set(:tab, "work at {place() else return}", text) }
+fn storage_key() -> Text? { "work at {try place()}" }
+
+// The tab keeps each place's latest change, even once the address has it. A reload gets the address
+// that it began with, and she can go on working until the page comes.
+fn keep(text: Str?) {
+  key = storage_key() else return
+
+  // If there's no room, an older change mustn't stay to overrule the address.
+  if not Storage.set(:tab, key, text) { _ = Storage.set(:tab, key, none) }
+}
 
 fn kept_link() -> Link? {
-  text = try Storage.get(:tab, "work at {try place()}")
+  text = try Storage.get(:tab, try storage_key())
   (tuning_text, fragment) = text.cut('#')
   Link { tuning_text, fragment: try fragment }
 }
@@ -65,7 +72,6 @@ fn is_showing(work: Link) -> Bool {
 
 fn show_in_address() {
   if @is_leaving { return }
-  keep(none)
   router.replace(link.address_of(bench.resting_tuning, stand.piece))
 }
 
@@ -81,8 +87,7 @@ task report_damage {
 }
 
 // A browser doesn't load a link that differs from the present address only after its "#". Nor does
-// it load when she goes Back or Forward between the two, however their addresses have changed
-// since.
+// it when she goes Back or Forward between the two, whatever their addresses have become.
 task follow_history {
   run while not @is_leaving
 
@@ -109,11 +114,12 @@ task follow_work {
   run while not @is_leaving
   restart on @home, bench.resting_tuning, stand.piece
 
-  if is_showing(written_link()) { return keep(none) }
-  keep("{link.write(bench.resting_tuning)}#{link.write_piece(stand.piece)}")
+  fragment = link.write_piece(stand.piece)
+  if not is_showing(latest_link()) { keep("{link.write(bench.resting_tuning)}#{fragment}") }
+  if is_showing(written_link()) { return }
 
-  // Browsers limit how often an address can change, and an arrow key repeats faster than that.
-  if stand.piece == written_link().piece() { await sleep(300ms) }
+  // Changing the address is slow, and an arrow key repeats quickly, so a tuning waits if it's kept.
+  if kept_link() is not none and fragment == router.fragment() { await sleep(300ms) }
   show_in_address()
 }
 

@@ -165,6 +165,14 @@ test "a link that she left just after a change opens as it's written, and Back h
   expect story(tab) == "{name}, turned 1 seat clockwise."
 }
 
+test "a reload keeps her latest change though the tab's storage has filled up" {
+  tab = open_in_equal_temperament()
+  tab.set_storage_full(true)
+  tab.click("Lock the plate D–A")
+  tab.reload()
+  expect plates(tab) == equal and tab.count(css(".padlock")) == 1
+}
+
 type Step = push_note | lock | undo | pause | reload | open_link | use_piece | transpose | put_away
 
 fn shown(tab: BrowserTab) -> (Text, Int, Text) {

@@ -1,7 +1,7 @@
 import test_tabs { BrowserTab, css, open_blank_tab, open_tab, wait }
 import ../helpers {
-  SilentStrings, bars, equal, figures, meantone, open_in_equal_temperament, open_with_piece,
-  picked, picture, plates, played, plucked, point_at_ring, pull, ringing, score, story, wolf_report,
+  SilentStrings, bars, equal, figures, meantone, open_in_equal_temperament, open_with_piece, picked,
+  picture, plates, played, plucked, point_at_ring, pull, ringing, score, story, wolf_report,
 }
 import ../rules/notes { Note }
 import ../sound/strings { Strings }
