@@ -1,4 +1,4 @@
-import test_tabs { css, open_tab, wait }
+import test_tabs { BrowserTab, css, open_blank_tab, open_tab, wait }
 import ../helpers {
   SilentStrings, equal, meantone, open_in_equal_temperament, picture, plates, point_at_ring, pull,
   ring, wolf_report,
@@ -130,4 +130,61 @@ test "between equally sour fifths, Undo and Escape put the wolf back where it sa
 
   tab.click("Undo")
   expect plates(tab).starts_with("0 0 −330 −330") and wolf_report(tab) == "The wolf sits at D–A."
+}
+
+// Opens the page on a phone, with the middle of the table as near the window's middle as it can be.
+fn open_on_phone(width: Int, height: Int) -> BrowserTab {
+  tab = open_blank_tab()
+  tab.add_touch_screen()
+  tab.resize(width, height)
+  tab.visit("/")
+  tab.set_frame_rate(5)
+  box = tab.bounding_box(picture)
+  tab.scroll_by(css("h1"), 0.0, box.y + (box.height - F64(height)) / 2.0)
+  tab
+}
+
+// Slides a finger between two points of the picture, and returns how far down the page scrolled.
+fn swipe(tab: BrowserTab, from: (F64, F64), to: (F64, F64)) -> F64 {
+  top = tab.bounding_box(picture).y
+  tab.finger_down(picture, from.0, from.1)
+  tab.finger_move(picture, to.0, to.1)
+  tab.finger_up()
+  top - tab.bounding_box(picture).y
+}
+
+fn place_of(tab: BrowserTab, label: Str) -> (F64, F64) {
+  transform = tab.attribute(label, "transform") else panic("it has no place")
+  (x, y) = transform.replace("translate(", "").replace(")", "").cut(' ')
+  (x.to_float() else panic("it has no x"), y?.to_float() else panic("it has no y"))
+}
+
+fn is_untouched(tab: BrowserTab) -> Bool {
+  plates(tab) == meantone and tab.count(css(".padlock")) == 0 and tab.is_disabled("Undo")
+}
+
+test "on a phone, the cloth and a plate scroll the page, and a tap still locks the plate" {
+  set_time_limit(5m)
+  (width, height) = each((568, 320), (640, 360), (375, 667))
+  tab = open_on_phone(width, height)
+  expect swipe(tab, (0.0, 0.0), (0.0, -120.0)) > 20.0 and is_untouched(tab)
+  expect swipe(tab, (0.0, 0.0), (0.0, 120.0)) < -20.0 and is_untouched(tab)
+  plate = place_of(tab, "Lock the plate D–A")
+  expect swipe(tab, plate, (plate.0, plate.1 - 100.0)) > 20.0 and is_untouched(tab)
+  for is_locked in ["true", "false"] {
+    tab.tap("Lock the plate D–A")
+    expect tab.attribute("Lock the plate D–A", "aria-pressed") == is_locked
+  }
+}
+
+test "on a phone, a finger drags a note or the wolf, and the page stays still" {
+  set_time_limit(5m)
+  (width, height) = each((568, 320), (640, 360), (375, 667))
+  tab = open_on_phone(width, height)
+  expect swipe(tab, place_of(tab, "The wolf"), ring(285.0)) == 0.0
+  expect wolf_report(tab) == "The wolf sits at E♭–B♭."
+  wait(1s)
+  seat = place_of(tab, "Pitch of A")
+  expect swipe(tab, seat, (seat.0, seat.1 + 60.0)) == 0.0
+  expect plates(tab).starts_with("−165 −165 +")
 }
