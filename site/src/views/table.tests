@@ -1,8 +1,11 @@
+import random
 import test_tabs { BrowserTab, css, open_blank_tab, open_tab, wait }
 import ../helpers {
   SilentStrings, equal, meantone, open_in_equal_temperament, picture, plates, point_at_ring, pull,
   ring, wolf_report,
 }
+import ../rules/intervals { fifth }
+import ../rules/notes
 import ../sound/strings { Strings }
 
 with test_tabs, Strings = SilentStrings {}
@@ -187,4 +190,39 @@ test "on a phone, a finger drags a note or the wolf, and the page stays still" {
   seat = place_of(tab, "Pitch of A")
   expect swipe(tab, seat, (seat.0, seat.1 + 60.0)) == 0.0
   expect plates(tab).starts_with("−165 −165 +")
+}
+
+test "a swipe from any note or the wolf stays still, and one from anywhere else only scrolls" {
+  set_time_limit(5m)
+  tab = open_on_phone(375, 667)
+  is_awake = each(true, false)
+  if not is_awake { tab.tap("Vallotti") }
+  tab.scroll_by(picture, 0.0, -5000.0)
+  wait(1s)
+  before = plates(tab)
+  var guests = List.filled_by(12, note => place_of(tab, "Pitch of {notes.name(note)}"))
+  if is_awake { guests.push(place_of(tab, "The wolf")) }
+
+  // These are the plates, the corner where the wolf sleeps, and a scatter over the whole square.
+  var rng = random.new(if is_awake { 1 } else { 2 })
+  others = List.filled_by(12, root => place_of(tab, "Lock the plate {fifth(root).name()}"))
+    + [(-295.0, 300.0)]
+    + List.filled_by(20, _ => (rng.float() * 720.0 - 360.0, rng.float() * 640.0 - 280.0))
+
+  for from in others {
+    // The wolf's ears reach this far.
+    if guests.any(guest => (guest.0 - from.0).hypot(guest.1 - from.1) < 60.0) { continue }
+    expect swipe(tab, from, (from.0, from.1 - 90.0)) > 10.0
+    expect plates(tab) == before and tab.count(css(".padlock")) == 0
+    tab.scroll_by(picture, 0.0, -5000.0)
+  }
+
+  for from in guests {
+    top = tab.bounding_box(picture).y
+    tab.finger_down(picture, from.0, from.1)
+    tab.finger_move(picture, from.0 - 60.0, from.1 - 150.0)
+    expect plates(tab) != before and tab.bounding_box(picture).y == top
+    tab.cancel_touch()
+    wait(1s)
+  }
 }
