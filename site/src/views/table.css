@@ -3,7 +3,7 @@
   width: 100%;
   height: auto;
   overflow: visible;
-  touch-action: none;
+  touch-action: manipulation;
   user-select: none;
   -webkit-user-select: none;
 }
@@ -25,7 +25,8 @@ text { text-anchor: middle; dominant-baseline: central }
 .plate[aria-pressed="true"] circle { stroke: var(--gold); stroke-width: 4 }
 .plate:focus-visible circle { stroke: white; stroke-width: 4 }
 
-.movable { cursor: grab; outline: none }
+/* Chromium ignores touch-action on what's inline. */
+.movable { display: block; touch-action: none; cursor: grab; outline: none }
 .movable:active { cursor: grabbing }
 .movable:hover .seat circle, .seat.held circle { stroke: white; stroke-width: 6 }
 .reach { fill: transparent }

@@ -64,7 +64,8 @@ fn arrow_distance(event: KeyEvent) -> Int {
 }
 
 // Someone who can be moved by a drag or by the arrow keys. The empty handler keeps the pointer's
-// moves coming, and they bubble up to the picture.
+// moves coming, and they bubble up to the picture. Not every browser heeds `touch-action` inside a
+// picture, so a finger's move is also kept from scrolling here.
 view Movable(guest: Guest, at: Point, children: view(), ...g) {
   <g
     ...
@@ -74,6 +75,7 @@ view Movable(guest: Guest, at: Point, children: view(), ...g) {
     transform="translate({at.svg()})"
     on.pointerdown={hand.grab(guest, at, event)}
     on.pointermove={}
+    on.touchmove.prevent={}
     on.keydown={
       if arrow_distance(event) == 0 { return }
       event.prevent_default()
