@@ -1,8 +1,8 @@
 import random
 import test_tabs { BrowserTab, css, open_blank_tab, open_tab, wait }
 import ../helpers {
-  SilentStrings, equal, meantone, open_in_equal_temperament, picture, plates, point_at_ring, pull,
-  ring, wolf_report,
+  SilentStrings, equal, meantone, open_in_equal_temperament, picture, plates, plucked,
+  point_at_ring, pull, ring, ringing, wolf_report,
 }
 import ../rules/intervals { fifth }
 import ../rules/notes
@@ -225,4 +225,41 @@ test "a swipe from any note or the wolf stays still, and one from anywhere else 
     tab.cancel_touch()
     wait(1s)
   }
+}
+
+test "a note's drag ends when the page is hidden, and is one step to undo" {
+  set_time_limit(120s)
+  tab = open_tab("/")
+  tab.set_frame_rate(5)
+  tab.click("Vallotti")
+  wait(1s)
+  vallotti = plates(tab)
+  pull(tab, 90.0, 90.0 + 160.0 / 60.0)
+  dragged = "−120 −120 +40 −280 −120 0 0 0 0 0 0 −120"
+  expect plates(tab) == dragged
+  struck = plucked()
+  tab.hide()
+  wait(10s)
+  tab.show()
+  expect plucked() == struck and ringing() == ""
+  point_at_ring(tab, 30.0)
+  expect plates(tab) == dragged
+  tab.press("ctrl+z")
+  expect plates(tab) == vallotti
+  tab.press("ctrl+shift+z")
+  tab.reload()
+  expect plates(tab) == dragged
+}
+
+test "the wolf stays where it was held when the page was hidden" {
+  tab = open_tab("/")
+  tab.set_frame_rate(5)
+  pull(tab, 256.0, 225.0)
+  tab.hide()
+  tab.show()
+  for degrees in [135.0, 45.0, 315.0] { point_at_ring(tab, degrees) }
+  expect plates(tab) == "−165 ".repeat(7) + "+1095" + " −165".repeat(4)
+  expect wolf_report(tab) == "The wolf sits at C♯–G♯."
+  tab.press("ctrl+z")
+  expect wolf_report(tab) == "The wolf sits at G♯–E♭." and tab.is_disabled("Undo")
 }
