@@ -67,6 +67,7 @@ These are only tested:
 - That a reload, Back or Forward brings back what you left, and that a link opens just what it says. Random sessions check that against a plain list. site/test/reload.mjs and leaving.mjs try it on the built page with a slow network, and make changes while a page is on its way.
 - That Undo and Escape put the wolf back.
 - That on an emulated phone a finger drags each note and the wolf without scrolling, and that a swipe from elsewhere on the table only scrolls.
+- That a drag whose release is lost ends as a release would have ended it, which site/test/pointer.mjs tries on the built page.
 - That at 1280×800 the table, the buttons that turn it, the keyboard, the score and its buttons show together, even with 200 bars.
 - That the keyboard alone reaches every control, that the instrument never hides the focus, and that no message covers the instrument.
 - That the wolf's whole focus ring shows, which site/test/focus.mjs reads from pictures of the built page.
@@ -83,6 +84,7 @@ These are only tested:
 - A note goes at most 1440 units (47 cents) from equal temperament, and a fifth is at most 1080 units narrow.
 - Between equally sour fifths, the wolf keeps the seat that you gave it, and moving it is a step to undo. The address doesn't keep that choice.
 - A retuning, a turn or a move of the wolf brings A back as near to 440 Hz as those limits allow.
+- Only a pointer that's held down drags a note or the wolf. A drag ends if the page is hidden or loses the focus, or the pointer moves with no button down. It's as if you had let go where you last held it, and is one step to undo.
 - On a touch screen, a swipe on the table scrolls the page, unless it starts on a note or the wolf. A finger that lands just beside one counts as on it. The sleeping wolf can't be dragged, so it scrolls too.
 - Escape lets go of every key. Opening the list of pieces or keys lets go of those under your fingers, since the page can't hear them come up while it's open.
 - A message goes above or below the instrument, wherever the window has more room, and moves as you scroll. If there isn't room for several, the newest shows and the others scroll.

@@ -1,4 +1,5 @@
 // Moves someone round the table, by the pointer or the arrow keys.
+import browser
 import ../rules/geometry { Point, Seating }
 import ../rules/workbench { Guest }
 import ./bench
@@ -60,4 +61,18 @@ pub fn let_go(event: PointerEvent) {
 
 pub fn cancel(event: PointerEvent) {
   if is_dragging(event) { bench.cancel_drag() }
+}
+
+// The page doesn't hear a release in another tab or window, so these stand for one.
+task let_go_unheard {
+  run while bench.drag is not none
+
+  // Capturing puts this ahead of `follow`, and it hears the pointer off the table too.
+  window.on_pointermove(
+    event => if event.pointer_id == @grip.pointer and event.buttons == 0 { bench.drop() },
+    capture: true,
+  )
+
+  await Window.wait_for(["blur", "visibilitychange"])
+  bench.drop()
 }
