@@ -15,7 +15,7 @@ It's written in Stet, whose pages are experimental. It has been tried only in Ch
 
     stet run --watch      # serves the page, and needs Node 22.15 or later
     stet test             # some tests need Chromium
-    stet test --scripts   # also measures the sound, and looks for the wolf's focus ring
+    stet test --scripts   # also tries the built page: its sound, focus ring, slow reloads and drags
     stet prove
     stet release          # writes the site to site/dist
 
@@ -101,6 +101,16 @@ These are only tested:
 - On a slow connection, the page that you've left by Back, Forward or a link to another piece goes on showing until the next one comes. What you do on it meanwhile may not be kept.
 - Undo goes back a million steps, and each repeat of an arrow key is one.
 
+## Limits
+
+- A lock can stop a turn, and the address doesn't keep the wolf's seat in a tie.
+- Undo and Back don't bring back a piece that you've replaced or put away.
+- A link that's cut short opens if what's left is still a tuning, with no warning.
+- On a slow computer, a held arrow key can run on after it's let go.
+- Favor my chords can retune while the score stays the same. Undo is the way back.
+- Each click of a double click forgets a chord.
+- Escape may not stop the music while a tip is showing.
+
 ## Turning a tuning
 
 "Turn clockwise" and "Turn anticlockwise" hand each plate's figure to the next plate in that direction. The notes keep their seats. The wolf goes with its figure, even where other fifths are as sour.
@@ -140,7 +150,7 @@ While a piece is in use, it stands for the chords played.
 |-|-|
 | app.stet | The page, and the claims about all of its handlers |
 | rules/ | Plain functions and their claims. Start with tuning.stet, and then workbench.stet |
-| state/ | The page's vars: the workbench, the keys that are down, the queue for legato, the chords played, the stand for your piece, the piece that's playing and rounding's question |
+| state/ | The page's vars: the workbench, the address, the keys that are down, the queue for legato, the chords played, the stand for your piece, the piece that's playing and rounding's question |
 | sound/ | The Web Audio harpsichord, behind a port that tests listen in on |
 | views/ | The table, the keyboard and the panels, each with its styles and page tests |
 

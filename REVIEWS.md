@@ -1,5 +1,7 @@
 # Reviews
 
+The four bugs below have since been mended, and a swipe on the table now scrolls. On the other questions, the owner chose to leave the page as it is, and README.md lists them as limits.
+
 ## 2027-01-08, at 71a3f34
 
 Two bugs were found, and both lose work that the address should keep. Turning itself had none.
