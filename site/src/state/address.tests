@@ -2,7 +2,7 @@ import random
 import test_tabs { BrowserTab, css, open_tab, wait }
 import ../helpers {
   SilentStrings, bars, equal, meantone, open_in_equal_temperament, open_with_piece, picked, plates,
-  score, story, use_piece,
+  played, pull, score, story, use_piece,
 }
 import ../sound/strings { Strings }
 
@@ -171,6 +171,49 @@ test "a reload keeps her latest change though the tab's storage has filled up" {
   tab.click("Lock the plate D–A")
   tab.reload()
   expect plates(tab) == equal and tab.count(css(".padlock")) == 1
+}
+
+test "a copied link has her piece if it's in use, and the page says which it copied" {
+  tab = open_tab(vallotti_link)
+  tab.click("Copy a link to this tuning")
+  expect tab.is_visible("Copied a link to this tuning.")
+  use_piece(tab, "F# Bbm")
+  tab.type("Transpose", "−2")
+  expect bar_names(tab) == "E G♯m" and score(tab) == "518"
+  tab.click("Copy a link to this tuning")
+  expect tab.is_visible("Copied a link to this tuning and your piece.")
+  expect (tab.copied() else "").ends_with(vallotti_link + "#piece=F%23%20Bbm&transpose=-2")
+}
+
+test "a link that gives one lock twice has it once" {
+  tab = open_tab(equal_link + ".2.2")
+  expect tab.attribute("Lock the plate D–A", "aria-pressed") == "true"
+  expect tab.count(css(".padlock")) == 1 and tab.count(css(".toast")) == 0
+  tab.click("Lock the plate D–A")
+  wait(1s)
+  expect tab.count(css(".padlock")) == 0 and tab.address() == equal_link
+}
+
+test "a link to the work that's showing keeps her chords and Undo, and a reload doesn't" {
+  tab = open_tab("/")
+  for label in ["C major", "Vallotti"] { tab.click(label) }
+  wait(1s)
+  expect score(tab) == "213"
+  tab.visit(tab.address() + "#top")
+  expect played(tab) == "C" and tab.is_enabled("Undo")
+  tab.reload()
+  expect picked(tab) == ["Vallotti"] and played(tab) == "" and score(tab) == "–"
+  expect tab.is_disabled("Undo")
+}
+
+test "the address follows a drag only once she lets go" {
+  tab = open_tab(vallotti_link)
+  pull(tab, 90.0, 90.0 + 160.0 / 60.0)
+  wait(1s)
+  expect plates(tab).starts_with("−120 −120 +40 −280") and tab.address() == vallotti_link
+  tab.pointer_up()
+  wait(1s)
+  expect tab.address() == "/?tuning=180.120.60.160.-60.-120.-60.0.60.120.180.240"
 }
 
 type Step = push_note | lock | undo | pause | reload | open_link | use_piece | transpose | put_away

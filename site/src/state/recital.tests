@@ -85,3 +85,18 @@ test "she can go back to her piece from a built-in one" {
   wait(1s)
   expect plucked() == "D3 F♯3 A3" and not tab.is_visible("Key")
 }
+
+test "putting her piece away brings back the built-in piece and key that she last picked" {
+  tab = open_with_piece("C F G")
+  tab.type("Piece", "Pachelbel’s chords")
+  tab.type("Key", "in D")
+  tab.click("Put it away")
+  expect tab.texts(css("select :checked")) == ["Pachelbel’s chords", "in D"]
+  use_piece(tab, "Am")
+  tab.click("Put it away")
+  expect tab.texts(css("select :checked")) == ["Pachelbel’s chords", "in D"]
+  tab.click("Play")
+  wait(6500ms)
+  tab.click("Stop")
+  expect played(tab) == "D A Bm F♯m"
+}

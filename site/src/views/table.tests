@@ -104,6 +104,40 @@ test "the wolf won't take a locked seat, and the arrow keys pass over it" {
   expect wolf_report(tab) == "The wolf sits at B♭–F."
 }
 
+test "a wolf that has no free seat stays where it is, and the page says why" {
+  tab = open_tab("/")
+  for root in 0..12 {
+    if root != 8 { tab.click("Lock the plate {fifth(root).name()}") }
+  }
+
+  tab.press_in("The wolf", "left")
+  expect tab.is_visible("The wolf has nowhere to go. Try unlocking something.")
+  expect plates(tab) == meantone
+}
+
+test "Up and Down move the wolf one seat, with or without Shift" {
+  tab = open_tab("/")
+  tab.focus("The wolf")
+  for (key, seat) in [("up", "E♭–B♭"), ("shift+up", "B♭–F"), ("down", "E♭–B♭")] {
+    tab.press(key)
+    expect wolf_report(tab) == "The wolf sits at {seat}."
+  }
+}
+
+test "Up and Down move a note, but not with Ctrl, Alt or Meta" {
+  tab = open_in_equal_temperament()
+  tab.focus("Pitch of E")
+  for key in ["ctrl+up", "alt+up", "meta+up"] {
+    tab.press(key)
+    expect plates(tab) == equal
+  }
+
+  tab.press("up")
+  expect plates(tab) == "−60 −60 −60 −45 −75" + " −60".repeat(7)
+  tab.press("shift+down")
+  expect plates(tab) == "−60 −60 −60 −46 −74" + " −60".repeat(7)
+}
+
 test "a wolf that's refused a seat goes home, though it passed free seats on the way" {
   tab = open_tab("/")
   tab.click("Lock the plate F–C")
