@@ -2,23 +2,11 @@
 import browser
 import router
 import widgets/toasts
-import ../rules/link
+import ../rules/link { Link }
 import ../rules/own_piece { OwnPiece }
-import ../rules/temperaments { Temperament }
 import ../rules/tuning { Tuning }
 import ./bench
 import ./stand
-
-// What an address says, before it's read.
-data Link { tuning_text: Text?, fragment: Text }
-
-fn Link.tuning(self) -> Tuning {
-  link.parse(@tuning_text else "") else Temperament.meantone.tuning()
-}
-
-fn Link.piece(self) -> OwnPiece? { link.parse_piece(@fragment) }
-
-fn Link.has_damaged_piece(self) -> Bool { link.mentions_piece(@fragment) and @piece() is none }
 
 // The place in the tab's history whose work the page is showing.
 var home = place()
@@ -41,11 +29,7 @@ fn keep(text: Str?) {
   if not Storage.set(:tab, key, text) { _ = Storage.set(:tab, key, none) }
 }
 
-fn kept_link() -> Link? {
-  text = try Storage.get(:tab, try storage_key())
-  (tuning_text, fragment) = text.cut('#')
-  Link { tuning_text, fragment: try fragment }
-}
+fn kept_link() -> Link? { Link.from_address(try Storage.get(:tab, try storage_key())) }
 
 fn written_link() -> Link {
   Link { tuning_text: router.query("tuning"), fragment: router.fragment() }
@@ -77,7 +61,7 @@ fn show_in_address() {
 
 task report_damage {
   opened = opening_link()
-  if opened.tuning_text is some(text) and link.parse(text) is none {
+  if opened.has_damaged_tuning() {
     toasts.show("That link’s tuning couldn’t be read, so here is meantone.", kind: :warning)
   }
 
@@ -114,12 +98,11 @@ task follow_work {
   run while not @is_leaving
   restart on @home, bench.resting_tuning, stand.piece
 
-  fragment = link.write_piece(stand.piece)
-  if not is_showing(latest_link()) { keep("{link.write(bench.resting_tuning)}#{fragment}") }
+  if not is_showing(latest_link()) { keep(link.address_of(bench.resting_tuning, stand.piece)) }
   if is_showing(written_link()) { return }
 
   // Changing the address is slow, and an arrow key repeats quickly, so a tuning waits if it's kept.
-  if kept_link() is not none and fragment == router.fragment() { await sleep(300ms) }
+  if kept_link()?.fragment == router.fragment() { await sleep(300ms) }
   show_in_address()
 }
 
