@@ -5,11 +5,11 @@ import ../rules/intervals { Interval }
 import ../rules/notes { Direction, Note }
 import ../rules/temperaments { Temperament }
 import ../rules/workbench { Guest, Workbench }
-import ./address
+import ./saved_work
 
 const why_refused = "A locked interval would move, or a note would go too far."
 
-var work = Workbench(address.opening_tuning())
+var work = Workbench(saved_work.opened.tuning())
 
 pub live tuning = @work.tuning
 pub live resting_tuning = @work.resting_tuning()

@@ -1,8 +1,8 @@
 // The music stand, which has her own piece while it's in use.
 import ../rules/own_piece { OwnPiece, Transposition }
-import ./address
+import ./saved_work
 
-pub var piece: OwnPiece? = address.opening_piece()
+pub var piece: OwnPiece? = saved_work.opened.piece()
 
 // Whether it's the one that's picked in the list of pieces.
 pub var is_picked = @piece is not none
