@@ -1,5 +1,7 @@
 import test_tabs { BrowserTab, css, role, wait }
-import ../helpers { SilentStrings, bars, beats, meantone, plates, played, score }
+import ../helpers {
+  SilentStrings, bars, beats, meantone, plates, played, plucked, score, use_piece,
+}
 import ../performances {
   Stroke, chords_of, detached, open_to_play, random_strokes, strokes_of, type_all, type_part,
 }
@@ -142,4 +144,18 @@ test "favoring that's still waiting its turn goes by the chords, and not by a la
   type_part(tab, strokes, 520, 1100)
   tab.click("Put it away")
   expect score(tab) == "0"
+}
+
+test "a transposition that waits its turn doesn't restart a built-in piece that she picks meanwhile" {
+  tab = open_to_play()
+  use_piece(tab, "D")
+  tab.click("Play")
+  wait(200ms)
+  strokes = strokes_of(e_to_am)
+  type_part(tab, strokes, 0, 520)
+  tab.type("Transpose", "+2")
+  tab.type("Piece", "La Folia (minor)")
+  expect bars(tab) == "D 134"
+  type_part(tab, strokes, 520, 1100)
+  expect bars(tab) == "E 134" and plucked() == "D3 F♯3 A3 E3 G♯3 B3 A3 C4 C3 E♭4 G4 C5"
 }

@@ -5,52 +5,38 @@ import ../rules/pieces { Piece }
 import ../rules/typing
 import ../state/hearing
 import ../state/player
-import ../state/recital
 import ../state/stand
 import ./piece_box { PieceBox }
 import ./wording
 
-// A key that's let go while a list is open is never reported, so whatever may open one lifts them.
-fn lift_unless_note(event: KeyEvent) {
-  if typing.key_for(event.code) is none { player.lift_all() }
+// This stands for her own piece in the list, where each built-in one goes by its name.
+const own_option = ""
+
+fn pick(option: Str) {
+  if Piece.from_name(option) is some(piece) { stand.pick_built_in(piece) } else { stand.pick_own() }
 }
 
 pub view PiecePanel() {
+  live option: Text = if stand.picked.is_own { own_option } else { stand.picked.built_in.name }
+
   <section class="panel">
     <h2>"Let it play while you tune"</h2>
     <div class="controls">
-      <select
-        aria-label="Piece"
-        value={recital.picked}
-        on.change={recital.pick(value)}
-        on.pointerdown={player.lift_all()}
-        on.keydown={lift_unless_note(event)}
-      >
+      <DropDown aria-label="Piece" value={@option} on.change={pick(value)}>
         for choice in Piece.all { <option value={choice.name}>{choice.label}</option> }
-        if stand.is_in_use { <option value="">"My piece"</option> }
-      </select>
-      if stand.is_picked {
+        if stand.is_in_use { <option value={own_option}>"My piece"</option> }
+      </DropDown>
+      if stand.picked.is_own {
         <label class="transpose">
           "Transpose"
-          <select
-            value={stand.transposition}
-            on.change={hearing.in_turn(:transpose(value))}
-            on.pointerdown={player.lift_all()}
-            on.keydown={lift_unless_note(event)}
-          >
+          <DropDown value={stand.transposition} on.change={hearing.in_turn(:transpose(value))}>
             for steps in -6..=6 { <option value="{steps}">{wording.signed(steps)}</option> }
-          </select>
+          </DropDown>
         </label>
       } else {
-        <select
-          aria-label="Key"
-          value={recital.tonic}
-          on.change={recital.set_tonic(value)}
-          on.pointerdown={player.lift_all()}
-          on.keydown={lift_unless_note(event)}
-        >
+        <DropDown aria-label="Key" value={stand.picked.tonic} on.change={stand.pick_tonic(value)}>
           for note in 0..12 { <option value="{note}">"in {notes.name(note)}"</option> }
-        </select>
+        </DropDown>
       }
       <button
         class="primary icon"
@@ -62,4 +48,15 @@ pub view PiecePanel() {
     </div>
     <PieceBox/>
   </section>
+}
+
+// A key that's let go while a list is open is never reported, so whatever may open one lifts them.
+view DropDown(children: view(), ...select) {
+  <select
+    ...
+    on.pointerdown={player.lift_all()}
+    on.keydown={if typing.key_for(event.code) is none { player.lift_all() }}
+  >
+    children()
+  </select>
 }
