@@ -7,6 +7,7 @@ import ./state/bench
 import ./state/hearing
 import ./state/player
 import ./state/recent
+import ./state/scoring
 import ./state/stand
 import ./state/tuner
 import ./views/beats_panel { BeatsPanel }
@@ -33,8 +34,8 @@ claim never uses Workbench.new except [bench.work]
 claim never uses Workbench.toggle_lock except [table.Plate, interval_buttons.LockButton]
 
 // A retuning is judged by the chords that the page lists, which are her piece's if it's in use.
-claim before bench.favor(played) { played == recent.chords_to_judge() }
-claim before bench.round(played) { played == recent.chords_to_judge() }
+claim before bench.favor(played) { played == scoring.judged }
+claim before bench.round(played) { played == scoring.judged }
 claim never uses Workbench.favor except [bench.favor]
 claim never uses Workbench.round except [bench.round]
 

@@ -6,6 +6,7 @@ import ../rules/notes { KeyNumber }
 import ../rules/own_piece { OwnPiece, Transposition }
 import ../rules/workbench { Workbench }
 import ./recent
+import ./scoring
 import ./stand
 import ./tuner
 
@@ -40,7 +41,7 @@ pub fn forget(position: Size) {
 
 // She's asked if the score that she sees would rise, even if a chord that's waiting will change it.
 pub fn round_table() {
-  if tuner.score_if_rounded > recent.score { tuner.ask() } else { in_turn(:round) }
+  if tuner.score_if_rounded > scoring.score { tuner.ask() } else { in_turn(:round) }
 }
 
 fn enqueue(take event: Event<Step>) {

@@ -1,20 +1,11 @@
 // The chords that she has just played, with the oldest first.
 import ../rules/chords { Chord, memory }
-import ./bench
 import ./stand
 
 pub var played: List<Chord> = []
 
 // The keys of a chord never land together, so the last chord can grow until a key is let go.
 var is_growing = false
-
-// While her piece is in use, it stands for the chords played.
-pub live judged = chords_to_judge()
-pub live score = chords.score(bench.tuning, @judged)
-
-pub fn chords_to_judge() -> List<Chord> {
-  if stand.piece is some(piece) { piece.bars().map(bar => bar.chord) } else { @played }
-}
 
 pub fn grow(chord: Chord) {
   // What she plays while her piece is in use isn't remembered.

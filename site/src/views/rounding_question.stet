@@ -1,13 +1,13 @@
 // Asks whether to round the table, when that would raise the error score.
 import widgets/dialog
-import ../state/recent
+import ../state/scoring
 import ../state/tuner
 import ./wording
 
 // A piece goes on adding chords while she decides, so the figures have to follow it. That rules out
 // dialog.confirm, whose words are fixed.
 pub view RoundingQuestion() {
-  live change = wording.change(recent.score, tuner.score_if_rounded)
+  live change = wording.change(scoring.score, tuner.score_if_rounded)
 
   <dialog.AlertDialog
     class="confirm"

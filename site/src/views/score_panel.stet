@@ -4,6 +4,7 @@ import ../rules/chords
 import ../state/bench
 import ../state/hearing
 import ../state/recent
+import ../state/scoring
 import ../state/stand
 import ./bar_list { BarList }
 import ./wording
@@ -28,9 +29,9 @@ pub view ScorePanel() {
         }
       </div>
     }
-    <div class="score tinted" style.--sourness={wording.sourness(recent.score)}>
+    <div class="score tinted" style.--sourness={wording.sourness(scoring.score)}>
       <strong>
-        if recent.judged.is_empty() { "–" } else { "{recent.score}" }
+        if scoring.judged.is_empty() { "–" } else { "{scoring.score}" }
       </strong>
       <p class="hint">
         <b>"Error score. "</b>"The root mean square error of their fifths and thirds, in units."
@@ -39,7 +40,7 @@ pub view ScorePanel() {
     <div class="retunings">
       <button
         class="primary"
-        disabled={recent.judged.is_empty()}
+        disabled={scoring.judged.is_empty()}
         on.click={hearing.in_turn(:favor)}
       >
         "Favor my chords"
