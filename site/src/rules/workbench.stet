@@ -16,6 +16,7 @@ const max_steps = 1_000_000
 pub type Guest = note(Note) | wolf(seat: Note)
 
 // What Undo brings back. Where fifths are equally sour, the tuning doesn't say which has the wolf.
+// As everywhere, a `wolf_seat` of none means that the wolf is asleep.
 pub data Setting { tuning: Tuning, wolf_seat: Note? }
 
 // Each move of a drag starts again from `before`, so that dragging back leaves no trace.
@@ -58,14 +59,17 @@ pub fn Workbench.can_redo(self) -> Bool { @history.can_redo() }
 fn Workbench.setting(self) -> Setting { Setting { tuning: @tuning, wolf_seat: @wolf_seat() } }
 
 // Any other change ends a drag, whose next move would otherwise wipe that change out.
-fn Workbench.commit(edit self, next: Tuning, wolf_seat: Note? = none) {
+fn Workbench.commit(edit self, next: Tuning, preferred_seat: Note) {
   claim @tuning == next and @drag is none
 
   @drop()
   before = @setting()
-  (@tuning, @seat_given_to_wolf) = (next, wolf_seat else @seat_given_to_wolf)
+  (@tuning, @seat_given_to_wolf) = (next, preferred_seat)
   if @setting() != before { @history.record(before) }
 }
+
+// The wolf goes on preferring the seat that it was last given.
+fn Workbench.retune_to(edit self, next: Tuning) { @commit(next, @seat_given_to_wolf) }
 
 pub fn Workbench.undo(edit self) {
   @drop()
@@ -99,13 +103,13 @@ pub fn Workbench.choose(edit self, wanted: Temperament) {
     @tuning == compared[Int(wanted)]
   }
 
-  @commit(retune.approach(@resting_tuning(), wanted))
+  @retune_to(retune.approach(@resting_tuning(), wanted))
 }
 
 pub fn Workbench.favor(edit self, played: [Chord]) {
   claim score(@tuning, played) <= score(old @tuning, played)
 
-  @commit(retune.favor(@tuning, played))
+  @retune_to(retune.favor(@tuning, played))
 }
 
 // Makes every key as equal as the locks allow, unless that would be worse for her chords.
@@ -117,7 +121,7 @@ pub fn Workbench.round(edit self, played: [Chord]) -> Bool {
 
   rounded = retune.approach(@resting_tuning(), :equal)
   if score(rounded, played) > score(@tuning, played) { return false }
-  @commit(rounded)
+  @retune_to(rounded)
   true
 }
 
@@ -129,30 +133,30 @@ pub fn Workbench.toggle_lock(edit self, interval: Interval) {
 
   var next = copy @tuning
   next.toggle_lock(interval)
-  @commit(next)
+  @retune_to(next)
 }
 
 pub fn Workbench.nudge(edit self, note: Note, distance: Int) {
   var next = copy @tuning
   moves.nudge(edit next, note, distance)
-  @commit(next)
+  @retune_to(next)
 }
 
 pub fn Workbench.make_pure(edit self, interval: Interval) -> Bool {
   var next = copy @tuning
   if not moves.make_pure(edit next, interval) { return false }
-  @commit(next)
+  @retune_to(next)
   true
 }
 
-// Sends the wolf to the nearest seat that will have it. `direction` is 1 for clockwise, or -1.
-pub fn Workbench.shoo_wolf(edit self, direction: Int) -> Bool {
+// Sends the wolf to the nearest seat that will have it.
+pub fn Workbench.shoo_wolf(edit self, direction: Direction) -> Bool {
   from = @wolf_seat() else return false
   var next = copy @tuning
-  for step in 1..12 {
-    to = (from + step * direction).floor_mod(12)
+  for seats in 1..12 {
+    to = (from + seats * direction.step).floor_mod(12)
     if wolf.trade_seats(edit next, from, to) {
-      @commit(next, wolf_seat: to)
+      @commit(next, to)
       return true
     }
   }
@@ -184,7 +188,7 @@ pub fn Workbench.turn(edit self, direction: Direction) -> Bool {
   moves.restore_pitch(edit next)
   proof turning_keeps_every_figure(@tuning, next, direction)
   proof wolf.goes_with_its_figure(@tuning, next, direction, @seat_given_to_wolf)
-  @commit(next, wolf_seat: @wolf_seat().map(seat => direction.next(seat)))
+  if @wolf_seat() is some(seat) { @commit(next, direction.next(seat)) } else { @retune_to(next) }
   true
 }
 

@@ -9,7 +9,7 @@ type Step =
   | nudge(NearNote, Distance)
   | drag_note(NearNote, Distance)
   | drag_wolf(NearNote)
-  | shoo_wolf(is_clockwise: Bool)
+  | shoo_wolf(Direction)
   | make_pure(NearNote)
   | turn(Direction)
   | drop
@@ -29,7 +29,7 @@ fn Workbench.take_step(edit self, step: Step) {
       if @drag is none { @pick_up(:wolf(@wolf_seat() else return)) }
       @drag_wolf(to)
     }
-    :shoo_wolf(is_clockwise) => _ = @shoo_wolf(if is_clockwise { 1 } else { -1 })
+    :shoo_wolf(direction) => _ = @shoo_wolf(direction)
     :make_pure(root) => _ = @make_pure(fifth(root))
     :turn(direction) => _ = @turn(direction)
     :drop => @drop()
@@ -92,12 +92,12 @@ test "undo, redo and canceling agree with a plain list of what she saw" (steps: 
 test "the wolf is shooed either way past locked seats, until there's none left" {
   var work = Workbench(Temperament.meantone.tuning())
   for root in [1, 2, 3, 4, 5, 7, 9, 10, 11] { work.toggle_lock(fifth(root)) }
-  for (direction, seat) in [(1, 0), (-1, 8), (-1, 6)] {
+  for (direction, seat) in [(Direction.clockwise, 0), (:anticlockwise, 8), (:anticlockwise, 6)] {
     expect work.shoo_wolf(direction) and work.wolf_seat() == seat
   }
 
   for root in [0, 8] { work.toggle_lock(fifth(root)) }
-  expect not work.shoo_wolf(each(1, -1)) and work.wolf_seat() == 6
+  expect not work.shoo_wolf(each(Direction.all)) and work.wolf_seat() == 6
 }
 
 test "rounding goes ahead at the same score, and not if it would rise by one" {
@@ -111,7 +111,7 @@ test "rounding goes ahead at the same score, and not if it would rise by one" {
 test "Undo still reaches her tuning after an arrow key has repeated for three minutes" {
   var work = Workbench(tied_wolves())
   work.nudge(0, 1)
-  for _ in 0..30 * 180 { expect work.shoo_wolf(1) }
+  for _ in 0..30 * 180 { expect work.shoo_wolf(:clockwise) }
   while work.can_undo() { work.undo() }
   expect work.tuning == tied_wolves()
 }

@@ -58,7 +58,7 @@ pub fn make_pure(interval: Interval, name: Str) {
   if not @work.make_pure(interval) { toasts.show("{name} can’t be made pure. {why_refused}") }
 }
 
-pub fn shoo_wolf(direction: Int) {
+pub fn shoo_wolf(direction: Direction) {
   if not @work.shoo_wolf(direction) {
     toasts.show("The wolf has nowhere to go. Try unlocking something.")
   }

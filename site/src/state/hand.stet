@@ -25,7 +25,7 @@ pub fn grab(guest: Guest, at: Point, event: PointerEvent) {
 pub fn push(guest: Guest, distance: Int) {
   match guest {
     :note(note) => bench.nudge(note, distance)
-    :wolf(_) => bench.shoo_wolf(distance.sign())
+    :wolf(_) => bench.shoo_wolf(if distance > 0 { :clockwise } else { :anticlockwise })
   }
 
   preview(guest)
