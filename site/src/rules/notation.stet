@@ -1,5 +1,5 @@
 // One chord as she writes it, which is either a symbol such as "Am7/G" or a list such as "G-C-D".
-import ./chords { Chord }
+import ./chords { Chord, Quality }
 import ./spelling { Spelling }
 
 pub type Written =
@@ -8,16 +8,15 @@ pub type Written =
 
 pub data Suffix { text: Text, fifths: List<Int> }
 
-table fifths_for(suffix: Str) -> List<Int>? {
-  ""             => chords.fifths(:major)
-  "m"            => chords.fifths(:minor)
-  "5"            => chords.fifths(:open_fifth)
-  "°" or "dim"   => chords.fifths(:diminished)
-  "+" or "aug"   => chords.fifths(:augmented)
-  "sus"          => chords.fifths(:suspended)
-  "7"            => chords.fifths(:seventh)
-  "m7"           => chords.fifths(:minor_seventh)
-  "maj7"         => chords.fifths(:major_seventh)
+fn fifths_for(suffix: Str) -> List<Int>? {
+  quality = Quality.all.first_where(it => it.suffix == suffix) else return fifths_for_other(suffix)
+  chords.fifths(quality)
+}
+
+// She can write these too, though the page never names a chord by them.
+table fifths_for_other(suffix: Str) -> List<Int>? {
+  "dim"          => chords.fifths(:diminished)
+  "aug"          => chords.fifths(:augmented)
   "°7" or "dim7" => chords.fifths(:diminished) + [-9]
   "m7b5"         => chords.fifths(:diminished) + [-2]
   else           => none

@@ -1,4 +1,5 @@
 // The twelve notes, and the keys of the keyboard that play them.
+import ./spelling
 
 // A note is known by its seat. C has seat 0, and each seat is a fifth above the one before.
 pub type Note = Int where 0 <= it < 12
@@ -23,7 +24,8 @@ pub type KeyNumber = Int where lowest_key <= it <= highest_key
 
 pub const note_a: Note = 3
 
-const names: List<Text> = ["C", "G", "D", "A", "E", "B", "F♯", "C♯", "G♯", "E♭", "B♭", "F"]
+// At the table each note has one name, which spelling.stet chooses.
+const names: List<Text> = List.filled_by(12, note => spelling.name(spelling.at_table(note)))
 
 pub fn name(note: Note) -> Text { names[note] }
 
@@ -36,7 +38,9 @@ pub fn semitones_above_c(note: Note) -> Int { note * 7 % 12 }
 // The note's key in the octave below middle C, where beats are slow enough to count.
 pub fn tenor_key(note: Note) -> KeyNumber { tenor_c + semitones_above_c(note) }
 
-pub fn key_name(key: KeyNumber) -> Text { "{name(of_key(key))}{key / 12 - 1}" }
+pub fn key_name(key: KeyNumber) -> Text { spelling.key_name(key, spelling.at_table(of_key(key))) }
+
+expect names.join(" ") == "C G D A E B F♯ C♯ G♯ E♭ B♭ F"
 
 test "the keys are named as a chromatic scale" {
   expect List.filled_by(13, step => key_name(59 + step)).join(" ")

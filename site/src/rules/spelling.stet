@@ -57,5 +57,6 @@ expect [key_name(60, 12), key_name(59, -7), key_name(58, 10)] == ["B♯3", "C♭
 
 test "a key that's spelled as at the table has its usual name" {
   key = each(notes.lowest_key..=notes.highest_key)
-  expect key_name(key, at_table(notes.of_key(key))) == notes.key_name(key)
+  scale = ["C", "C♯", "D", "E♭", "E", "F", "F♯", "G", "G♯", "A", "B♭", "B"]
+  expect key_name(key, at_table(notes.of_key(key))) == "{scale[key % 12]}{key / 12 - 1}"
 }
