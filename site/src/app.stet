@@ -21,9 +21,10 @@ import ./views/piece_panel { PiecePanel }
 import ./views/rounding_question { RoundingQuestion }
 import ./views/score_panel { ScorePanel }
 import ./views/table { Table }
-import ./views/temperament_panel { TemperamentPanel, WolfReport }
+import ./views/temperament_panel { TemperamentPanel }
 import ./views/toolbar { Toolbar }
 import ./views/turn_buttons { TurnButtons }
+import ./views/wolf_report { WolfReport }
 
 with Strings = Harpsichord {}
 

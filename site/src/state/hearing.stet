@@ -6,7 +6,6 @@ import ../rules/notes { KeyNumber }
 import ../rules/own_piece { OwnPiece, Transposition }
 import ../rules/workbench { Workbench }
 import ./recent
-import ./scoring
 import ./stand
 import ./tuner
 
@@ -39,11 +38,6 @@ pub fn forget(position: Size) {
   in_turn(:finish_chord)
 }
 
-// She's asked if the score that she sees would rise, even if a chord that's waiting will change it.
-pub fn round_table() {
-  if tuner.score_if_rounded > scoring.score { tuner.ask() } else { in_turn(:round) }
-}
-
 fn enqueue(take event: Event<Step>) {
   @queue.add(event, Clock.monotonic())
   catch_up()
@@ -70,7 +64,8 @@ fn catch_up() {
 }
 
 fn take_step(step: Step) {
-  // Using, transposing or putting away a piece changes no pitch or lock, since only these four do.
+  // Using, transposing or putting away a piece changes no pitch or lock. A Workbench's tuning is
+  // assigned only in the four methods below, so it's enough that none of them is called.
   claim if step is :use_piece(_) | :transpose(_) | :put_piece_away {
     Workbench.commit never called
       and Workbench.restore never called
@@ -92,7 +87,7 @@ fn take_step(step: Step) {
     :finish_chord => recent.finish_chord()
     :forget_all => recent.forget_all()
     :favor => tuner.favor_chords()
-    :round => tuner.round_table()
+    :round => tuner.round_unless_worse()
     :use_piece(piece) => stand.use(piece)
     :transpose(semitones) => stand.transpose(semitones)
     :put_piece_away => stand.put_away()

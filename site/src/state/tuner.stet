@@ -3,6 +3,7 @@ import widgets/toasts
 import ../rules/chords
 import ../rules/retune
 import ./bench
+import ./hearing
 import ./scoring
 
 // Whether she's being asked to accept a worse score, for the sake of equal keys.
@@ -10,15 +11,6 @@ pub var is_asking = false
 
 live rounded = retune.approach(bench.resting_tuning, :equal)
 pub live score_if_rounded = chords.score(@rounded, scoring.judged)
-
-// These are in the order of `Temperament.all`.
-live historical = retune.approach_all(bench.resting_tuning)
-
-pub live figures = if scoring.judged.is_empty() {
-  []
-} else {
-  retune.compare(@historical, scoring.judged)
-}
 
 pub fn favor_chords() {
   before = copy scoring.score
@@ -32,9 +24,14 @@ pub fn favor_chords() {
   )
 }
 
-pub fn round_table() { @is_asking = not bench.round(scoring.judged) }
+// Rounding checks two scores, and asks if either would rise. The first is the one that she sees as
+// she presses the button. Then it waits its turn behind any chord that's still settling.
+pub fn request_rounding() {
+  if @score_if_rounded > scoring.score { @is_asking = true } else { hearing.in_turn(:round) }
+}
 
-pub fn ask() { @is_asking = true }
+// The second is the settled score, once that turn has come.
+pub fn round_unless_worse() { @is_asking = not bench.round(scoring.judged) }
 
 pub fn round_anyway() {
   bench.choose(:equal)

@@ -6,6 +6,7 @@ import ../state/hearing
 import ../state/recent
 import ../state/scoring
 import ../state/stand
+import ../state/tuner
 import ./bar_list { BarList }
 import ./wording
 
@@ -45,7 +46,7 @@ pub view ScorePanel() {
       >
         "Favor my chords"
       </button>
-      <button on.click={hearing.round_table()}>"Round the table"</button>
+      <button on.click={tuner.request_rounding()}>"Round the table"</button>
     </div>
   </section>
 }

@@ -1,31 +1,21 @@
-// Says where the wolf is, and figures the historical tunings.
-import ../rules/intervals { fifth }
+// The historical tunings, each with the score that picking it would give.
+import ../rules/retune
 import ../rules/temperaments { Temperament }
-import ../rules/wolf
 import ../state/bench
-import ../state/tuner
+import ../state/scoring
 import ./wording
 
-pub view WolfReport() {
-  <p class="wolf-report">
-    if bench.wolf_seat is some(seat) {
-      error = bench.tuning.error(fifth(seat))
-      <strong>"The wolf sits at {fifth(seat).name()}."</strong>
-      " That fifth is {wording.width(error)}, or {wording.cents(error)}."
-    } else {
-      third = wolf.sourest_major_third(bench.tuning)
-      <strong class="calm">"The wolf is asleep."</strong>
-      " The excess is all still here, but it’s spread too thin to howl."
-      " The sourest major third is {third.name()}, {wording.width(bench.tuning.error(third))}."
-    }
-  </p>
-}
+// These are in the order of `Temperament.all`. Finding them is slow, so it isn't done again when
+// only the chords change.
+live tunings = retune.approach_all(bench.resting_tuning)
+
+live figures = if scoring.judged.is_empty() { [] } else { retune.compare(@tunings, scoring.judged) }
 
 pub view TemperamentPanel() {
   <section class="panel">
     <h2>
       "Start from history"
-      if not tuner.figures.is_empty() { <small class="hint">"Score (★ lowest)"</small> }
+      if not @figures.is_empty() { <small class="hint">"Score (★ lowest)"</small> }
     </h2>
     <div class="choices">
       for choice in Temperament.all { <Choice choice={choice}/> }
@@ -44,7 +34,7 @@ pub view TemperamentPanel() {
 }
 
 view Choice(choice: Temperament) {
-  live figure = tuner.figures.get(Int(choice))
+  live figure = @figures.get(Int(choice))
 
   <button
     class="plain"
