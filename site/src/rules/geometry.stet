@@ -21,8 +21,8 @@ pub fn Point.at(angle: F64, radius: F64) -> Point {
 
 pub fn Point.angle(self) -> F64 { @x.atan2(-@y).to_degrees() }
 
-// The short way round from one angle to another.
-pub fn turn(from: F64, to: F64) -> F64 { (to - from + 180.0).floor_mod(360.0) - 180.0 }
+// This goes the short way round, and is negative if that's anticlockwise.
+pub fn angle_between(from: F64, to: F64) -> F64 { (to - from + 180.0).floor_mod(360.0) - 180.0 }
 
 pub fn Point.svg(self) -> Text { "{@x.to_fixed(1)} {@y.to_fixed(1)}" }
 

@@ -5,8 +5,8 @@ import ../rules/workbench { Guest }
 import ./bench
 import ./player
 
-// `turned` adds up the degrees, so that a long drag doesn't wrap round to the other side.
-data Grip { pointer: Int, at: Point, turned: F64 = 0.0 }
+// `swept_angle` adds up the pointer's moves, so a long drag doesn't wrap round to the other side.
+data Grip { pointer: Int, at: Point, swept_angle: F64 = 0.0 }
 
 var grip = Grip { pointer: 0, at: Point { x: 0.0, y: 0.0 } }
 
@@ -43,11 +43,12 @@ pub fn follow(event: PointerEvent) {
   if not is_dragging(event) { return }
   scale = geometry.picture_size / event.width
   at = Point { x: @grip.at.x + event.dx * scale, y: @grip.at.y + event.dy * scale }
-  @grip = Grip { ..@grip, at, turned: @grip.turned + geometry.turn(@angle, at.angle()) }
+  swept_angle = @grip.swept_angle + geometry.angle_between(@angle, at.angle())
+  @grip = Grip { ..@grip, at, swept_angle }
 
   drag = bench.drag else return
   match drag.guest {
-    :note(_) => bench.drag_note((@grip.turned * geometry.units_per_degree).round().to_int_clamped())
+    :note(_) => bench.drag_note((swept_angle * geometry.units_per_degree).round().to_int_clamped())
     :wolf(_) =>
       bench.drag_wolf(Seating.for_offsets(drag.before.tuning.offsets).fifth_at(at.angle()))
   }

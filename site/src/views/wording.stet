@@ -1,5 +1,5 @@
 // How the page puts errors into words and colors.
-import ../rules/intervals { Interval }
+import ../rules/intervals
 
 pub fn sign(units: Int) -> Str {
   if units > 0 { "+" } else if units < 0 { "−" } else { "" }
@@ -9,7 +9,10 @@ pub fn signed(units: Int) -> Text { "{sign(units)}{units.abs()}" }
 
 pub fn width(error: Int) -> Text {
   if error == 0 { return "pure" }
-  "{error.abs().with_noun("unit", "units").replace(",", "")} {if error > 0 { "wide" } else { "narrow" }}"
+
+  // with_noun would write "1,095", but the plates and the ledger have no commas.
+  amount = error.abs().with_noun("unit", "units").replace(",", "")
+  "{amount} {if error > 0 { "wide" } else { "narrow" }}"
 }
 
 pub fn cents(units: Int) -> Text { "{intervals.to_cents(units.abs()).to_fixed(1)} cents" }
