@@ -34,9 +34,23 @@ pub fn pull(tab: BrowserTab, from: F64, to: F64) {
   point_at_ring(tab, to)
 }
 
+// Every frame of a wait has to be drawn, and the strings throb in each, so at 60 a second a test
+// that waits is slow. A glide takes at least two frames, so at this rate it's over in a second.
+pub fn draw_few_frames(tab: BrowserTab) { tab.set_frame_rate(2) }
+
+// Opens the page for a test that waits, or has many steps, but doesn't watch anything move.
+pub fn open_page(address: Str = "/") -> BrowserTab {
+  tab = open_tab(address)
+  draw_few_frames(tab)
+  tab
+}
+
+// Scrolls the list or the page that the target is in, by more than the height of either.
+pub fn scroll_to_top(tab: BrowserTab, target: Str) { tab.scroll_by(target, 0.0, -5000.0) }
+
+// The notes have finished gliding, so a drag finds each in its seat.
 pub fn open_in_equal_temperament() -> BrowserTab {
-  tab = open_tab("/")
-  tab.set_frame_rate(5)
+  tab = open_page()
   tab.click("Equal temperament")
   wait(1s)
   tab
@@ -77,8 +91,7 @@ pub fn use_piece(tab: BrowserTab, text: Str) {
 }
 
 pub fn open_with_piece(text: Str) -> BrowserTab {
-  tab = open_tab("/")
-  tab.set_frame_rate(2)
+  tab = open_page()
   use_piece(tab, text)
   tab
 }

@@ -1,6 +1,6 @@
 // The whole page, as it's used by someone who has only a keyboard.
 import test_tabs { BrowserTab, css, open_tab }
-import ./helpers { SilentStrings, played, use_piece }
+import ./helpers { SilentStrings, open_page, played, use_piece }
 import ./sound/strings { Strings }
 
 with test_tabs, Strings = SilentStrings {}
@@ -10,8 +10,7 @@ const controls = ":is(button, select, input, textarea, [role=button], [role=slid
 
 // A chord of five notes fills the panels with buttons.
 fn open_with_a_chord() -> BrowserTab {
-  tab = open_tab("/")
-  tab.set_frame_rate(1)
+  tab = open_page()
   letters = ["z", "c", "b", "m", "w"]
   for letter in letters { tab.key_down(letter) }
   for letter in letters { tab.key_up(letter) }

@@ -1,6 +1,6 @@
 // Performances on the keyboard, for the tests of how they're heard.
 import random
-import test_tabs { BrowserTab, open_tab, wait }
+import test_tabs { BrowserTab, wait }
 import ./rules/chords { Chord }
 import ./rules/notes { KeyNumber, highest_key, lowest_key }
 import ./rules/typing
@@ -84,12 +84,6 @@ pub fn chords_of(strokes: [Stroke]) -> List<Chord> {
   }
 
   found
-}
-
-pub fn open_to_play() -> BrowserTab {
-  tab = open_tab("/")
-  tab.set_frame_rate(1)
-  tab
 }
 
 // Types the part of a performance that falls between two times.

@@ -1,8 +1,8 @@
 // Whole sessions at the page, with its rules read back from the screen after every step.
 import random
-import test_tabs { BrowserTab, css, open_tab, role }
-import ./helpers { SilentStrings, point_at_ring, score, use_piece }
-import ./rules/intervals { Interval, fifth }
+import test_tabs { BrowserTab, css, role }
+import ./helpers { SilentStrings, open_page, point_at_ring, score, use_piece }
+import ./rules/intervals { Interval, fifth, major_third }
 import ./rules/notes { Direction, Note }
 import ./rules/temperaments { Temperament }
 import ./sound/strings { Strings }
@@ -41,8 +41,7 @@ fn read_table(tab: BrowserTab) -> Shown {
 
 test "clicking about at random never moves a locked interval" {
   set_time_limit(5m)
-  tab = open_tab("/")
-  tab.set_frame_rate(1)
+  tab = open_page()
   var before = read_table(tab), moves_under_lock = 0
   for _ in 0..120 {
     tab.run_random_steps(1)
@@ -74,16 +73,14 @@ type Step =
   | redo
   | reload
 
-fn third(root: Note) -> Interval { Interval { root, kind: :major_third } }
-
 fn in_ledger(label: Str) -> Text { css(".ledger [aria-label='{label}']") }
 
 fn take_step(tab: BrowserTab, step: Step) {
   match step {
     :lock_fifth(root) => tab.click("Lock the plate {fifth(root).name()}")
-    :lock_third(root) => tab.click(in_ledger("Lock {third(root).name()}"))
+    :lock_third(root) => tab.click(in_ledger("Lock {major_third(root).name()}"))
     :make_pure(root) => {
-      button = in_ledger("Make {third(root).name()} pure")
+      button = in_ledger("Make {major_third(root).name()} pure")
       if tab.is_enabled(button) { tab.click(button) }
     }
     :push_note(note) => tab.press_in("Pitch of {notes.name(note)}", "right")
@@ -175,11 +172,10 @@ test "whatever she does, the locks hold, and a retuning raises the score only if
   set_time_limit(5m)
 
   // This is meantone, with G–D and C–E locked.
-  tab = open_tab("/?tuning=315.210.105.0.-105.-210.-315.-420.-525.630.525.420.1.12")
-  tab.set_frame_rate(1)
+  tab = open_page(address: "/?tuning=315.210.105.0.-105.-210.-315.-420.-525.630.525.420.1.12")
   tab.click("The major thirds")
   var before = read_table(tab)
-  expect before.locks == [fifth(1), third(0)]
+  expect before.locks == [fifth(1), major_third(0)]
   for step in shuffled_steps(each(1, 2, 3)) {
     take_step(tab, step)
     after = read_table(tab)
@@ -187,7 +183,7 @@ test "whatever she does, the locks hold, and a retuning raises the score only if
     toggled = intervals.all.filter(it => before.locks.has(it) != after.locks.has(it))
     match step {
       :lock_fifth(root) => expect toggled == [fifth(root)]
-      :lock_third(root) => expect toggled == [third(root)]
+      :lock_third(root) => expect toggled == [major_third(root)]
       :undo | :redo => expect toggled.size <= 1
       :reload | :drag(_, true) | :use_piece(_) | :transpose(_) | :put_piece_away =>
         expect after == before

@@ -1,8 +1,8 @@
 import random
 import test_tabs { BrowserTab, css, open_tab, wait }
 import ../helpers {
-  SilentStrings, bars, equal, meantone, open_in_equal_temperament, open_with_piece, picked, plates,
-  played, pull, score, story, use_piece,
+  SilentStrings, bars, equal, meantone, open_in_equal_temperament, open_page, open_with_piece,
+  picked, plates, played, pull, score, story, use_piece,
 }
 import ../sound/strings { Strings }
 
@@ -137,8 +137,7 @@ test "Back and Forward bring back her piece and her friend's, each in its own tu
 }
 
 test "Back takes away a friend's piece, if she had none" {
-  tab = open_tab("/")
-  tab.set_frame_rate(2)
+  tab = open_page()
   tab.click("Vallotti")
   wait(1s)
   tab.visit(friends_link)
@@ -151,8 +150,7 @@ test "Back takes away a friend's piece, if she had none" {
 test "a link that she left just after a change opens as it's written, and Back has the change" {
   set_time_limit(120s)
   (address, name) = each((vallotti_link, "Vallotti"), ("/", "Quarter-comma meantone"))
-  tab = open_tab(address)
-  tab.set_frame_rate(2)
+  tab = open_page(address: address)
   tab.click("Turn clockwise")
   wait(150ms)
   tab.visit(equal_link)
@@ -226,8 +224,7 @@ fn shown(tab: BrowserTab) -> (Text, Int, Text) {
 test "a reload at any moment loses nothing, and the address soon catches up" {
   set_time_limit(5m)
   var rng = random.new(each(1, 2, 3, 4))
-  tab = open_tab("/")
-  tab.set_frame_rate(1)
+  tab = open_page()
   for turn in 0..36 {
     before = shown(tab)
     match Step.all[rng.below(Step.all.size)] {
@@ -280,8 +277,7 @@ fn meaning_of(address: Str) -> (Text, Int, Text) {
 test "wherever she goes, each place is as she left it, and each link opens just what it says" {
   set_time_limit(5m)
   var rng = random.new(each(1, 2, 3, 4))
-  tab = open_tab(vallotti_link)
-  tab.set_frame_rate(1)
+  tab = open_page(address: vallotti_link)
   var trail = Trail { places: [shown(tab)] }, addresses = List<Text>()
   var moves = List.filled_by(49, at => Move.all[at % Move.all.size]) + List.filled(14, Move.change)
   rng.shuffle(edit moves)

@@ -1,5 +1,7 @@
 import test_tabs { css, wait }
-import ../helpers { SilentStrings, beats, open_with_piece, plucked, score, use_piece }
+import ../helpers {
+  SilentStrings, beats, open_with_piece, plucked, score, scroll_to_top, use_piece,
+}
 import ../sound/strings { Strings }
 
 with test_tabs, Strings = SilentStrings {}
@@ -50,7 +52,7 @@ test "the list follows the sounding bar without moving the page, unless she scro
   }
 
   expect tab.bounding_box(css(".bars")) == list
-  tab.scroll_by(css(".bars"), 0.0, -5000.0)
+  scroll_to_top(tab, css(".bars"))
   wait(4s)
   expect tab.bounding_box(css("#bar-0")).overlaps(tab.bounding_box(css(".bars")))
 }

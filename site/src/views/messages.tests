@@ -1,11 +1,13 @@
 import test_tabs { BrowserTab, css, open_tab, wait }
-import ../helpers { SilentStrings }
+import ../helpers { SilentStrings, scroll_to_top }
 import ../sound/strings { Strings }
 
 with test_tabs, Strings = SilentStrings {}
 
 fn open_with_a_lock(width: Int, height: Int) -> BrowserTab {
   tab = open_tab("/")
+
+  // Messages find their place once a frame, and these tests look as little as 200 ms later.
   tab.set_frame_rate(10)
   tab.resize(width, height)
   tab.click("Lock the plate G♯–E♭")
@@ -31,7 +33,7 @@ test "a message can be read in full, and covers no key or chord button" {
   expect is_clear(tab, equal_message, width, height)
 
   // She goes back to the top to play.
-  tab.scroll_by(css("main"), 0.0, -5000.0)
+  scroll_to_top(tab, css("main"))
   wait(300ms)
   expect is_clear(tab, equal_message, width, height)
 }
@@ -41,7 +43,7 @@ test "however the page is scrolled, no message covers the instrument" {
   (width, height) = each((1280, 800), (1280, 650), (820, 1180), (390, 844), (360, 640), (844, 390))
   tab = open_with_a_lock(width, height)
   for label in ["Pythagorean", "Vallotti", "Equal temperament"] { tab.click(label) }
-  tab.scroll_by(css("main"), 0.0, -5000.0)
+  scroll_to_top(tab, css("main"))
   for _ in 0..14 {
     wait(200ms)
     expect is_clear(tab, equal_message, width, height)

@@ -1,7 +1,7 @@
 import test_tabs { css, open_tab, role, wait }
 import ../helpers {
-  SilentStrings, bars, equal, keys_down, meantone, open_in_equal_temperament, open_with_piece,
-  plates, played, prelude, score, use_piece,
+  SilentStrings, bars, equal, keys_down, meantone, open_in_equal_temperament, open_page,
+  open_with_piece, plates, played, prelude, score, scroll_to_top, use_piece,
 }
 import ../sound/strings { Strings }
 
@@ -34,8 +34,7 @@ test "each bar has her spelling, and its own score and color" {
 }
 
 test "nothing is remembered while a piece is in use, and then the list comes back" {
-  tab = open_tab("/")
-  tab.set_frame_rate(2)
+  tab = open_page()
   tab.click("F♯ major")
   expect score(tab) == "1102"
   use_piece(tab, "C F G C")
@@ -98,7 +97,7 @@ test "with 200 bars, the table, the keyboard, the score and its buttons show tog
   tab.resize(1280, 800)
   expect score(tab) == "155"
   if each(false, true) { use_piece(tab, "x".repeat(2000)) }
-  tab.scroll_by(css("h1"), 0.0, -5000.0)
+  scroll_to_top(tab, css("h1"))
   instrument = tab.bounding_box(css(".instrument"))
   expect instrument.y + instrument.height <= 800.0
   for box in tab.bounding_boxes(css("h1, .picture, .turns, .score, .retunings")) {

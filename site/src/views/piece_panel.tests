@@ -1,15 +1,14 @@
-import test_tabs { BrowserTab, open_tab, wait }
+import test_tabs { BrowserTab, wait }
 import ../helpers {
-  SilentStrings, bars, beats, keys_down, meantone, open_with_piece, plates, played, plucked, score,
-  use_piece,
+  SilentStrings, bars, beats, keys_down, meantone, open_page, open_with_piece, plates, played,
+  plucked, score, use_piece,
 }
 import ../sound/strings { Strings }
 
 with test_tabs, Strings = SilentStrings {}
 
 fn start_playing() -> BrowserTab {
-  tab = open_tab("/")
-  tab.set_frame_rate(2)
+  tab = open_page()
   tab.click("Play")
   tab
 }

@@ -1,5 +1,5 @@
 import test_tabs { BrowserTab, css, open_tab, role, wait }
-import ../helpers { SilentStrings, equal, meantone, plates, played, score }
+import ../helpers { SilentStrings, equal, meantone, open_page, plates, played, score }
 import ../rules/notes
 import ../sound/strings { Strings }
 
@@ -87,8 +87,7 @@ test "rounding the table worsens the score only if she agrees" {
 }
 
 test "the question's scores follow a piece that plays on behind it" {
-  tab = open_tab("/")
-  tab.set_frame_rate(2)
+  tab = open_page()
   tab.type("Piece", "All twelve keys")
   tab.click("Play")
   wait(1s)
@@ -101,8 +100,7 @@ test "the question's scores follow a piece that plays on behind it" {
 }
 
 test "with a lock in the way, the question still gives the score that rounding then leaves" {
-  tab = open_tab("/")
-  tab.set_frame_rate(2)
+  tab = open_page()
   for label in ["Lock the plate G♯–E♭", "Vallotti", "C major", "Favor my chords", "Play"] {
     tab.click(label)
   }

@@ -1,8 +1,8 @@
 import random
 import test_tabs { BrowserTab, css, open_blank_tab, open_tab, wait }
 import ../helpers {
-  SilentStrings, equal, meantone, open_in_equal_temperament, picture, plates, plucked,
-  point_at_ring, pull, ring, ringing, wolf_report,
+  SilentStrings, draw_few_frames, equal, meantone, open_in_equal_temperament, open_page, picture,
+  plates, plucked, point_at_ring, pull, ring, ringing, scroll_to_top, wolf_report,
 }
 import ../rules/intervals { fifth }
 import ../rules/notes
@@ -150,8 +150,7 @@ test "a wolf that's refused a seat goes home, though it passed free seats on the
 }
 
 test "between equally sour fifths, Undo and Escape put the wolf back where it sat" {
-  tab = open_tab("/")
-  tab.set_frame_rate(5)
+  tab = open_page()
   for label in ["C major", "G major", "Favor my chords"] { tab.click(label) }
   wait(1s)
   tab.press_in("The wolf", "right")
@@ -175,7 +174,7 @@ fn open_on_phone(width: Int, height: Int) -> BrowserTab {
   tab.add_touch_screen()
   tab.resize(width, height)
   tab.visit("/")
-  tab.set_frame_rate(5)
+  draw_few_frames(tab)
   box = tab.bounding_box(picture)
   tab.scroll_by(css("h1"), 0.0, box.y + (box.height - F64(height)) / 2.0)
   tab
@@ -231,7 +230,7 @@ test "a swipe from any note or the wolf stays still, and one from anywhere else 
   tab = open_on_phone(375, 667)
   is_awake = each(true, false)
   if not is_awake { tab.tap("Vallotti") }
-  tab.scroll_by(picture, 0.0, -5000.0)
+  scroll_to_top(tab, picture)
   wait(1s)
   before = plates(tab)
   var guests = List.filled_by(12, note => place_of(tab, "Pitch of {notes.name(note)}"))
@@ -248,7 +247,7 @@ test "a swipe from any note or the wolf stays still, and one from anywhere else 
     if guests.any(guest => (guest.0 - from.0).hypot(guest.1 - from.1) < 60.0) { continue }
     expect swipe(tab, from, (from.0, from.1 - 90.0)) > 10.0
     expect plates(tab) == before and tab.count(css(".padlock")) == 0
-    tab.scroll_by(picture, 0.0, -5000.0)
+    scroll_to_top(tab, picture)
   }
 
   for from in guests {
@@ -263,8 +262,7 @@ test "a swipe from any note or the wolf stays still, and one from anywhere else 
 
 test "a note's drag ends when the page is hidden, and is one step to undo" {
   set_time_limit(120s)
-  tab = open_tab("/")
-  tab.set_frame_rate(5)
+  tab = open_page()
   tab.click("Vallotti")
   wait(1s)
   vallotti = plates(tab)
@@ -286,8 +284,7 @@ test "a note's drag ends when the page is hidden, and is one step to undo" {
 }
 
 test "the wolf stays where it was held when the page was hidden" {
-  tab = open_tab("/")
-  tab.set_frame_rate(5)
+  tab = open_page()
   pull(tab, 256.0, 225.0)
   tab.hide()
   tab.show()

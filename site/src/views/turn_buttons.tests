@@ -1,7 +1,8 @@
 import test_tabs { BrowserTab, css, open_blank_tab, open_tab, wait }
 import ../helpers {
-  SilentStrings, bars, equal, figures, meantone, open_in_equal_temperament, open_with_piece, picked,
-  picture, plates, played, plucked, point_at_ring, pull, ringing, score, story, wolf_report,
+  SilentStrings, bars, equal, figures, meantone, open_in_equal_temperament, open_page,
+  open_with_piece, picked, picture, plates, played, plucked, point_at_ring, pull, ringing, score,
+  scroll_to_top, story, wolf_report,
 }
 import ../rules/notes { Note }
 import ../sound/strings { Strings }
@@ -183,13 +184,12 @@ test "on a phone, each tap is a turn, however quickly they come" {
 test "both buttons show with the table, clear of the instrument and of the wolf in any seat" {
   set_time_limit(5m)
   (width, height) = each((1280, 800), (1280, 650), (1200, 650), (1920, 1080), (390, 844))
-  tab = open_tab("/")
-  tab.set_frame_rate(2)
+  tab = open_page()
   tab.resize(width, height)
   others = css(".instrument, .tuner, .history, .toolbar, .seat, .face")
   for _ in 0..12 {
     // A test's click scrolls its button well clear of the instrument, as Tab would.
-    tab.scroll_by(css("h1"), 0.0, -5000.0)
+    scroll_to_top(tab, css("h1"))
     for box in tab.bounding_boxes(css(".turns button")) {
       expect tab.bounding_boxes(others).all(other => not other.overlaps(box))
       expect 0.0 <= box.x <= F64(width) - box.width and box.y + box.height <= F64(height)

@@ -1,9 +1,9 @@
 import test_tabs { BrowserTab, css, role, wait }
 import ../helpers {
-  SilentStrings, bars, beats, meantone, plates, played, plucked, score, use_piece,
+  SilentStrings, bars, beats, meantone, open_page, plates, played, plucked, score, use_piece,
 }
 import ../performances {
-  Stroke, chords_of, detached, open_to_play, random_strokes, strokes_of, type_all, type_part,
+  Stroke, chords_of, detached, random_strokes, strokes_of, type_all, type_part,
 }
 import ../rules/notes
 import ../rules/temperaments { Temperament }
@@ -15,7 +15,7 @@ const c_to_am = "C3 E3 0–1500, G3 0–600, A3 500–1500"
 const e_to_am = "E3 0–1000, G♯3 B3 0–540, A3 C4 500–1000"
 
 fn after_playing(performance: Str) -> BrowserTab {
-  tab = open_to_play()
+  tab = open_page()
   type_all(tab, strokes_of(performance))
   tab
 }
@@ -43,7 +43,7 @@ test "a short overlap parts two chords, a long one joins them, and taps and roll
 }
 
 test "a legato tune leaves no trace on a full list, or in the beats panel" {
-  tab = open_to_play()
+  tab = open_page()
   for root in 0..12 { tab.click("{notes.name(root)} major") }
   wait(4s)
   expect score(tab) == "627"
@@ -53,7 +53,7 @@ test "a legato tune leaves no trace on a full list, or in the beats panel" {
 }
 
 test "fingers on the screen are heard as typed keys are" {
-  tab = open_to_play()
+  tab = open_page()
   for at, key in ["C3", "E3", "G3"] { tab.finger_down(key, 15.0, 66.0, finger: at + 1) }
   wait(500ms)
   tab.finger_down("A3", 15.0, 66.0, finger: 4)
@@ -69,14 +69,14 @@ test "whatever she plays is listed and scored as if she had played it detached" 
   meant = chords_of(detached(strokes))
   kept = meant[max(meant.size - 12, 0)..]
 
-  tab = open_to_play()
+  tab = open_page()
   type_all(tab, strokes)
   expect played(tab) == kept.map(chord => chord.name()).join(" ")
   expect score(tab) == "{chords.score(Temperament.meantone.tuning(), kept)}"
 }
 
 test "the list never shows the overlap, and has settled 300 ms after the newer key" {
-  tab = open_to_play()
+  tab = open_page()
   strokes = strokes_of("C3 E3 0–1500, G3 0–649, A3 500–1500")
   type_part(tab, strokes, 0, 500)
   always(() => played(tab) == "C" or played(tab) == "C Am", () => type_part(tab, strokes, 500, 800))
@@ -85,7 +85,7 @@ test "the list never shows the overlap, and has settled 300 ms after the newer k
 
 // What the page has come to, after a button is pressed in the middle of a performance.
 fn after_pressing(button: Str, at: Int, strokes: [Stroke]) -> List<Text> {
-  tab = open_to_play()
+  tab = open_page()
   type_part(tab, strokes, 0, at)
   tab.click(button)
   type_part(tab, strokes, at, 1600)
@@ -109,7 +109,7 @@ test "rounding asks if either the score that she sees or the one that's coming w
     ("D3 0–540, C3 E3 G3 500–900", "rise from 134 to 369"),
   )
 
-  tab = open_to_play()
+  tab = open_page()
   strokes = strokes_of(performance)
   type_part(tab, strokes, 0, 520)
   tab.click("Round the table")
@@ -119,7 +119,7 @@ test "rounding asks if either the score that she sees or the one that's coming w
 
 test "a chord that's still settling is remembered only if she played it with no piece in use" {
   set_time_limit(120s)
-  tab = open_to_play()
+  tab = open_page()
   tab.type("My piece", "D")
   tab.focus("Use this piece")
   strokes = strokes_of(e_to_am)
@@ -135,7 +135,7 @@ test "a chord that's still settling is remembered only if she played it with no 
 
 test "favoring that's still waiting its turn goes by the chords, and not by a later piece" {
   set_time_limit(120s)
-  tab = open_to_play()
+  tab = open_page()
   tab.type("My piece", "Ab")
   tab.focus("Use this piece")
   strokes = strokes_of(e_to_am)
@@ -147,7 +147,7 @@ test "favoring that's still waiting its turn goes by the chords, and not by a la
 }
 
 test "a transposition that waits its turn doesn't restart a built-in piece that she picks meanwhile" {
-  tab = open_to_play()
+  tab = open_page()
   use_piece(tab, "D")
   tab.click("Play")
   wait(200ms)
