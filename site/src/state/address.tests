@@ -214,81 +214,78 @@ test "the address follows a drag only once she lets go" {
   expect tab.address() == "/?tuning=180.120.60.160.-60.-120.-60.0.60.120.180.240"
 }
 
-type Step = push_note | lock | undo | pause | reload | open_link | use_piece | transpose | put_away
+// Her work, as the page shows it: the plates, how many padlocks there are, and the bars.
+type Work = (Text, Int, Text)
 
-fn shown(tab: BrowserTab) -> (Text, Int, Text) {
-  (plates(tab), tab.count(css(".padlock")), bars(tab))
-}
-
-// A session is too slow to generate by the hundred, so this draws a few long ones.
-test "a reload at any moment loses nothing, and the address soon catches up" {
-  set_time_limit(5m)
-  var rng = random.new(each(1, 2, 3, 4))
-  tab = open_page()
-  for turn in 0..36 {
-    before = shown(tab)
-    match Step.all[rng.below(Step.all.size)] {
-      :push_note => tab.press_in("Pitch of G", "right")
-      :lock => tab.click("Lock the plate G–D")
-      :undo => tab.press("ctrl+z")
-      :use_piece => use_piece(tab, "Ab ".repeat(turn % 3 + 1))
-      :transpose => if tab.is_visible("Transpose") { tab.type("Transpose", "+{turn % 6 + 1}") }
-      :put_away => if tab.is_enabled("Put it away") { tab.click("Put it away") }
-      :pause => wait(200ms)
-      :reload => {
-        tab.reload()
-        expect shown(tab) == before
-      }
-      :open_link => {
-        // Each link has its own pitch, since going to the same address again is a reload.
-        tab.visit("/?tuning={List.filled(12, "{turn}").join(".")}")
-        expect shown(tab) == (equal, 0, "")
-      }
-    }
-  }
-
-  wait(400ms)
-  expect shown(open_tab(tab.address(), browser: "friend")) == shown(tab)
-}
-
-// What a tab's history should be: each place that she has been, as she left it.
-data Trail { places: List<(Text, Int, Text)>, at: Int = 0 }
-
-type Move = change | pause | reload | back | forward | open_old_link | open_near_link
-
-fn change(tab: BrowserTab, choice: Int) {
-  match choice {
-    0 => tab.click("Lock the plate G–D")
-    1 => use_piece(tab, "Ab Db")
-    2 if tab.is_visible("Transpose") => tab.type("Transpose", "+3")
-    3 if tab.is_enabled("Put it away") => tab.click("Put it away")
-    else => tab.press_in("Pitch of A", "right")
-  }
-}
+fn shown(tab: BrowserTab) -> Work { (plates(tab), tab.count(css(".padlock")), bars(tab)) }
 
 // A link says whatever it opens in a browser that has never seen the page.
-fn meaning_of(address: Str) -> (Text, Int, Text) {
+fn meaning_of(address: Str) -> Work {
   stranger = open_tab(address, browser: "stranger")
   meaning = shown(stranger)
   stranger.close()
   meaning
 }
 
-test "wherever she goes, each place is as she left it, and each link opens just what it says" {
+type Change = push_note | lock | undo | use_piece | transpose | put_away
+
+fn make(tab: BrowserTab, change: Change, turn: Int) {
+  match change {
+    :lock => tab.click("Lock the plate G–D")
+    :undo => tab.press("ctrl+z")
+    :use_piece => use_piece(tab, ["Ab", "Ab Db", "Ab Ab Ab"][turn % 3])
+    :transpose if tab.is_visible("Transpose") => tab.type("Transpose", "+{turn % 6 + 1}")
+    :put_away if tab.is_enabled("Put it away") => tab.click("Put it away")
+    else => tab.press_in(if turn % 2 == 0 { "Pitch of G" } else { "Pitch of A" }, "right")
+  }
+}
+
+// The address catches up in a long pause, but not in a short one.
+type Step =
+  | change
+  | short_pause
+  | long_pause
+  | reload
+  | back
+  | forward
+  | open_new_link
+  | open_old_link
+  | open_near_link
+
+// What a tab's history should be: each place that she has been, as she left it.
+data Trail { places: List<Work>, at: Int = 0 }
+
+fn Trail.follow_link(edit self, tab: BrowserTab, address: Str) {
+  // Browsers differ on whether the present address makes a new place, so leaving.mjs tries that.
+  if address == tab.address() { return }
+  tab.visit(address)
+  @at += 1
+  @places.truncate(@at)
+  @places.push(meaning_of(address))
+}
+
+// A session is too slow to generate by the hundred, so this draws a few long ones.
+test "each place is as she left it, each link opens what it says, and the address catches up" {
   set_time_limit(5m)
-  var rng = random.new(each(1, 2, 3, 4))
-  tab = open_page(address: vallotti_link)
+  seed: u64 = each(1, 2, 3, 4, 5, 6)
+  var rng = random.new(seed)
+  tab = open_page(address: if seed % 2 == 0 { "/" } else { vallotti_link })
   var trail = Trail { places: [shown(tab)] }, addresses = List<Text>()
-  var moves = List.filled_by(49, at => Move.all[at % Move.all.size]) + List.filled(14, Move.change)
-  rng.shuffle(edit moves)
-  for move in moves {
+  var steps = Step.all.flat_map(step => List.filled(5, step))
+  steps += List.filled(25, Step.change) + List.filled(3, Step.reload)
+  rng.shuffle(edit steps)
+  for turn, step in steps {
     addresses.push(tab.address())
-    match move {
+    match step {
       :change => {
-        change(tab, rng.below(6))
+        make(tab, Change.all[rng.below(Change.all.size)], turn)
         trail.places[trail.at] = shown(tab)
       }
-      :pause => wait(400ms)
+      :short_pause => wait(200ms)
+      :long_pause => {
+        wait(400ms)
+        expect meaning_of(tab.address()) == shown(tab)
+      }
       :reload => tab.reload()
       :back => if trail.at > 0 {
         tab.back()
@@ -298,18 +295,15 @@ test "wherever she goes, each place is as she left it, and each link opens just 
         tab.forward()
         trail.at += 1
       }
-      :open_old_link | :open_near_link => {
+      :open_new_link => {
+        trail.follow_link(tab, "/?tuning={List.filled(12, "{turn}").join(".")}")
+        expect shown(tab) == (equal, 0, "")
+      }
+      :open_old_link => trail.follow_link(tab, addresses[rng.below(addresses.size)])
+      :open_near_link => {
         // A browser goes to a near link, and back from it, without loading the page.
         fragment = ["top", "piece=C%20F&transpose=0", "piece=Am&transpose=2"][rng.below(3)]
-        near = "{tab.address().cut('#').0}#{fragment}"
-        address = if move == :open_near_link { near } else { addresses[rng.below(addresses.size)] }
-
-        // Browsers differ on whether the present address makes a new place in the history.
-        if address == tab.address() { continue }
-        tab.visit(address)
-        trail.at += 1
-        trail.places.truncate(trail.at)
-        trail.places.push(meaning_of(address))
+        trail.follow_link(tab, "{tab.address().cut('#').0}#{fragment}")
       }
     }
 
