@@ -105,23 +105,3 @@ pub fn score(tab: BrowserTab) -> Text { tab.texts(css(".score strong")).join("")
 
 // The scores beside the historical tunings.
 pub fn figures(tab: BrowserTab) -> Text { tab.texts(css(".figure")).join(" ") }
-
-// How far the string bows. Its path begins "M x 0 Q 0 bow".
-pub fn bow_of(tab: BrowserTab, selector: Str) -> F64 {
-  path = tab.attribute(css(selector), "d") else panic("there's no path")
-  path.split(' ').list()[5].to_float() else panic("the path has another form")
-}
-
-pub fn watch_string(tab: BrowserTab, selector: Str, seconds: Int) -> List<F64> {
-  List.filled_by(seconds * 50, _ => {
-    wait(20ms)
-    bow_of(tab, selector)
-  })
-}
-
-pub fn count_throbs(bows: [F64]) -> Int {
-  half = (bows.max() else 0.0) / 2.0
-  List
-    .filled_by(bows.size - 1, at => bows[at] > half >= bows[at + 1])
-    .count(is_crossing => is_crossing)
-}

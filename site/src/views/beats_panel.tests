@@ -1,8 +1,7 @@
 import test_tabs { BrowserTab, css, open_tab, wait }
-import ../helpers {
-  SilentStrings, beats, count_throbs, meantone, plates, watch_string, wolf_report,
-}
+import ../helpers { SilentStrings, beats, meantone, plates, wolf_report }
 import ../sound/strings { Strings }
+import ./films { film, in_panel }
 
 with test_tabs, Strings = SilentStrings {}
 
@@ -26,7 +25,7 @@ test "the last chord's intervals are listed, even after it has faded" {
 test "a row's string throbs at the rate beside it" {
   tab = open_tab("/")
   tab.click("A major")
-  expect count_throbs(watch_string(tab, ".beats li:last-child .throb", 1)) == 5
+  expect film(tab, [in_panel("C♯–E")], 1s)[0].throbs_a_second().is_near(5.1, 0.1)
 }
 
 test "a narrow fifth that's inverted is a wide fourth" {

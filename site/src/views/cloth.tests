@@ -1,29 +1,28 @@
 import test_tabs { BrowserTab, css, open_blank_tab, open_tab, wait }
-import ../helpers { SilentStrings, count_throbs, watch_string }
+import ../helpers { SilentStrings }
 import ../sound/strings { Strings }
+import ./films { Film, film, on_table }
 
 with test_tabs, Strings = SilentStrings {}
 
-fn watch(tab: BrowserTab, name: Str, seconds: Int) -> List<F64> {
-  watch_string(tab, "[data-interval='{name}'] path", seconds)
+fn watch(tab: BrowserTab, name: Str, time: Duration) -> Film {
+  film(tab, [on_table(name)], time)[0]
 }
 
 test "a third throbs at its beat rate, which doubles an octave higher" {
   set_time_limit(120s)
   tab = open_tab("/")
   tab.click("Equal temperament")
-
-  // C3–E3 beats 5.19 times a second.
-  (letters, expected) = each((["z", "c"], 11), (["q", "e"], 21))
+  (letters, rate) = each((["z", "c"], 5.19), (["q", "e"], 10.38))
   for letter in letters { tab.key_down(letter) }
-  expect count_throbs(watch(tab, "C–E", 2)) == expected
+  expect watch(tab, "C–E", 2s).throbs_a_second().is_near(rate, 0.05)
 }
 
 test "a pure third sits still, while the silent wolf throbs as it would below middle C" {
   tab = open_tab("/")
   tab.click("C major")
-  expect watch(tab, "C–E", 1).all(bow => bow == 0.0)
-  expect count_throbs(watch(tab, "G♯–E♭", 1)) == 13
+  expect watch(tab, "C–E", 1s).extremes() == (0.0, 0.0)
+  expect watch(tab, "G♯–E♭", 1s).throbs_a_second().is_near(12.8, 0.1)
 }
 
 test "a string joins its own two pegs" {
@@ -48,7 +47,7 @@ test "nothing throbs for someone who has asked for less motion" {
   tab = open_blank_tab()
   tab.set_reduced_motion(true)
   tab.visit("/")
-  expect watch(tab, "G♯–E♭", 1).all(bow => bow == 28.0)
+  expect watch(tab, "G♯–E♭", 1s).extremes() == (28.0, 28.0)
 }
 
 test "the strings follow her wish for less motion, if it changes while the page is open" {
@@ -57,9 +56,11 @@ test "the strings follow her wish for less motion, if it changes while the page 
   for is_reduced in [true, false] {
     tab.set_reduced_motion(is_reduced)
     wait(100ms)
-    bows = watch(tab, "G♯–E♭", 1)
-
-    // At 12.8 a second, the thirteenth throb comes just after this watch ends.
-    expect if is_reduced { bows.all(bow => bow == 28.0) } else { count_throbs(bows) == 12 }
+    filmed = watch(tab, "G♯–E♭", 1s)
+    expect if is_reduced {
+      filmed.extremes() == (28.0, 28.0)
+    } else {
+      filmed.throbs_a_second().is_near(12.8, 0.1)
+    }
   }
 }
