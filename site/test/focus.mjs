@@ -3,21 +3,10 @@
 // To run it alone: stet build && SITE=site/tmp/site site/test/focus.mjs
 import assert from "node:assert/strict";
 import { after, test } from "node:test";
-import { openChromium } from "./chromium.mjs";
+import { openVisitor } from "./visitor.mjs";
 
-const { send, inPage, nextFrame, load, close } = await openChromium(process.env.SITE);
+const { send, inPage, nextFrame, load, close, press } = await openVisitor(process.env.SITE);
 after(close);
-
-// With less motion, the wolf is in its new seat at once.
-await send("Emulation.setEmulatedMedia", {
-  features: [{ name: "prefers-reduced-motion", value: "reduce" }],
-});
-
-async function press(key) {
-  for (const type of ["keyDown", "keyUp"]) {
-    await send("Input.dispatchKeyEvent", { type, key, code: key });
-  }
-}
 
 async function tabToWolf({ width, height, query }) {
   await send("Emulation.setDeviceMetricsOverride", {

@@ -5,9 +5,11 @@ import { after, test } from "node:test";
 import { setTimeout as sleep } from "node:timers/promises";
 import { openVisitor } from "./visitor.mjs";
 
-const { address, network, send, inPage, load, reload, close, text, becomes, pressShiftLeft } =
+const { address, network, send, inPage, load, reload, close, text, becomes, untilNewPage, press } =
   await openVisitor(process.env.SITE);
 after(close);
+
+const pressShiftLeft = () => press("ArrowLeft", { shift: true });
 
 const piece = chord => `#piece=${chord}&transpose=0`;
 const pitchOfE = link => Number(new URL(link).searchParams.get("tuning").split(".")[4]);
@@ -94,9 +96,7 @@ const ways = {
       await go(1);
     };
 
-    await inPage(() => { window.isOld = true; });
-    await go(-1);
-    await becomes(() => inPage(() => window.isOld), undefined);
+    await untilNewPage(() => go(-1));
     await expectWork(pitch, "G");
     await go(-1);
     await expectWork(0, "C");

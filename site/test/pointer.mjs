@@ -5,7 +5,7 @@ import assert from "node:assert/strict";
 import { after, test } from "node:test";
 import { openVisitor, vallottiLink } from "./visitor.mjs";
 
-const { send, inPage, nextFrame, load, reload, close, text, plates, becomes, middleOf, mouse, click } =
+const { send, inPage, nextFrame, load, reload, close, text, plates, becomes, pointOn, mouse, click } =
   await openVisitor(process.env.SITE);
 after(close);
 
@@ -33,7 +33,7 @@ const endings = {
     frame.remove();
   }),
 
-  "the bare pointer moves on the table": async () => hover(await middleOf("Pitch of G")),
+  "the bare pointer moves on the table": async () => hover(await pointOn("Pitch of G")),
   "the bare pointer moves off the table": () => hover(offTable),
 };
 
@@ -43,7 +43,7 @@ for (const [guest, query, toward] of [
 ]) {
   async function pull() {
     await load(query);
-    const [before, from, to] = [await shown(), await middleOf(guest), await middleOf(toward)];
+    const [before, from, to] = [await shown(), await pointOn(guest), await pointOn(toward)];
     await mouse("mousePressed", from);
     await mouse("mouseMoved", to);
     return { before, to };
@@ -59,8 +59,8 @@ for (const [guest, query, toward] of [
       await end();
 
       // Not even a button that's down again brings the drag back.
-      await mouse("mouseMoved", await middleOf("Pitch of D"));
-      await hover(await middleOf("Pitch of C"));
+      await mouse("mouseMoved", await pointOn("Pitch of D"));
+      await hover(await pointOn("Pitch of C"));
       assert.deepEqual(await shown(), released);
       await mouse("mouseReleased", offTable);
 
@@ -76,9 +76,9 @@ for (const [guest, query, toward] of [
 test("a bare mouse doesn't end a finger's drag", async () => {
   await load(vallottiLink);
   const touch = (type, ...touchPoints) => send("Input.dispatchTouchEvent", { type, touchPoints });
-  const { x, y } = await middleOf("Pitch of A");
+  const { x, y } = await pointOn("Pitch of A");
   await touch("touchStart", { x, y });
-  await hover(await middleOf("Pitch of G"));
+  await hover(await pointOn("Pitch of G"));
   const before = await shown();
   await touch("touchMove", { x, y: y + 40 });
   await nextFrame();

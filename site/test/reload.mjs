@@ -7,10 +7,11 @@ import { setTimeout as sleep } from "node:timers/promises";
 import { openVisitor, vallottiLink } from "./visitor.mjs";
 
 const {
-  network, inPage, load, reload, close, text, plates, becomes, middleOf, click, clickAt,
-  pressShiftLeft,
+  network, inPage, load, reload, close, text, plates, becomes, pointOn, click, clickAt,
+  press,
 } = await openVisitor(process.env.SITE);
 after(close);
+const pressShiftLeft = () => press("ArrowLeft", { shift: true });
 beforeEach(() => Object.assign(network, { delay: 0, meanwhile: null }));
 
 for (const [delay, pause] of [[400, 0], [400, 100], [400, 250], [1500, 100]]) {
@@ -52,7 +53,7 @@ test("300 presses of an arrow key survive a slow reload", async () => {
 
 test("what she does while a reload is on its way survives it, even a change undone", async () => {
   await load(vallottiLink);
-  const [turn, undo] = [await middleOf("Turn clockwise"), await middleOf("Undo")];
+  const [turn, undo] = [await pointOn("Turn clockwise"), await pointOn("Undo")];
   network.delay = 100;
   network.meanwhile = async () => {
     await clickAt(turn);

@@ -1,6 +1,6 @@
 // Plays the built page in Chromium, and records the sound that it makes.
-import { openChromium } from "./chromium.mjs";
 import { sampleRate } from "./ear.mjs";
+import { openVisitor } from "./visitor.mjs";
 
 // This runs in the page. It puts a tape in place of the speakers, and the tape moves only when it's
 // told to, so a slow machine records the same sound. As on a phone, the page has to wake it.
@@ -33,16 +33,11 @@ function installTape(sampleRate, seconds) {
 }
 
 export async function openStudio(site) {
-  const { send, inPage, nextFrame, load, close } = await openChromium(site);
+  const { inPage, nextFrame, load, close, text, keyDown, keyUp, pointOn, mouse, clickAt } =
+    await openVisitor(site, { wantsLessMotion: false });
 
   // It aims low, since the sharps cover the tops of the other keys.
-  async function mouse(type, label) {
-    const point = await inPage(label => {
-      const box = document.querySelector(`[aria-label="${label}"]`).getBoundingClientRect();
-      return { x: box.x + box.width / 2, y: box.y + box.height * 0.8 };
-    }, label);
-    await send("Input.dispatchMouseEvent", { type, ...point, button: "left", clickCount: 1 });
-  }
+  const lowOn = label => pointOn(label, 0.8);
 
   // Opens the page afresh, and returns the samples that each of `play`'s calls of `listen` heard.
   async function record(play, tapeSeconds = 30) {
@@ -51,12 +46,12 @@ export async function openStudio(site) {
 
     const takes = [];
     await play({
-      hold: label => mouse("mousePressed", label),
-      release: label => mouse("mouseReleased", label),
-      click: label => mouse("mousePressed", label).then(() => mouse("mouseReleased", label)),
-      keyDown: code => send("Input.dispatchKeyEvent", { type: "keyDown", code, key: code }),
-      keyUp: code => send("Input.dispatchKeyEvent", { type: "keyUp", code, key: code }),
-      text: selector => inPage(selector => document.querySelector(selector).textContent, selector),
+      keyDown,
+      keyUp,
+      text,
+      hold: async label => mouse("mousePressed", await lowOn(label)),
+      release: async label => mouse("mouseReleased", await lowOn(label)),
+      click: async label => clickAt(await lowOn(label)),
 
       // The usual delay waits out the echo of what came before, and the mellowing of a new note's
       // tone, which drags its pitch by a fraction of a cent.
