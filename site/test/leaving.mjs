@@ -1,72 +1,23 @@
 #!/usr/bin/env node
-// Leaves the page in every way, on a slow network and before the address has her latest changes.
+// Leaves the page by Back, Forward or a link, on a slow network. Reloads belong in reload.mjs.
 // To run it alone: stet build && SITE=site/tmp/site site/test/leaving.mjs
-import { after, test } from "node:test";
+import assert from "node:assert/strict";
+import { test } from "node:test";
 import { setTimeout as sleep } from "node:timers/promises";
-import { openVisitor } from "./visitor.mjs";
+import {
+  expectWork, focusE, goElsewhere, piece, pitchOfE, presentAddress, pressShiftLeft,
+  pressWhileLoading, testAfterRunOfPresses, visitor,
+} from "./hurry.mjs";
+import { vallottiLink } from "./visitor.mjs";
 
-const { address, network, send, inPage, load, reload, close, text, becomes, untilNewPage, press } =
-  await openVisitor(process.env.SITE);
-after(close);
-
-const pressShiftLeft = () => press("ArrowLeft", { shift: true });
-
-const piece = chord => `#piece=${chord}&transpose=0`;
-const pitchOfE = link => Number(new URL(link).searchParams.get("tuning").split(".")[4]);
-const presentAddress = () => inPage(() => location.href);
-
-// The page has to show this, and its address has to catch up.
-async function expectWork(pitch, chord) {
-  const read = async () => ({
-    pitch: await inPage(() => Number(document.querySelector("[aria-label='Pitch of E']").ariaValueNow)),
-    chord: await text(".bar b"),
-    linked: await presentAddress().then(link => [pitchOfE(link), new URL(link).hash]),
-  });
-
-  await becomes(read, { pitch, chord, linked: [pitch, piece(chord)] });
-}
-
-// This runs in the page, where a press needn't wait for a frame.
-async function lowerE(presses) {
-  document.querySelector("[aria-label='Pitch of E']").focus();
-  for (let count = 0; count < presses; count++) {
-    const key = { key: "ArrowLeft", shiftKey: true, bubbles: true };
-    document.activeElement.dispatchEvent(new KeyboardEvent("keydown", key));
-    await new Promise(resume => setTimeout(resume));
-  }
-}
-
-// She presses the key three more times on the old page, before the new one comes.
-function pressWhileLoading() {
-  network.meanwhile = async () => {
-    network.meanwhile = null;
-    for (let count = 0; count < 3; count++) await pressShiftLeft();
-  };
-}
+const { network, send, inPage, load, reload, untilNewPage, plates } = visitor;
 
 async function go(steps) {
   const { currentIndex, entries } = await send("Page.getNavigationHistory");
   await send("Page.navigateToHistoryEntry", { entryId: entries[currentIndex + steps].id });
 }
 
-async function goElsewhere() {
-  await send("Page.navigate", { url: `${address}wolf.svg` });
-  await becomes(presentAddress, `${address}wolf.svg`);
-}
-
-// Each starts with the piece G and E at `pitch`. One place back, the piece is C and E is at 0.
-const ways = {
-  async "a reload"(pitch) {
-    await reload();
-    await expectWork(pitch, "G");
-  },
-
-  async "a reload that she plays on through"(pitch) {
-    pressWhileLoading();
-    await reload();
-    await expectWork(pitch - 3, "G");
-  },
-
+testAfterRunOfPresses({
   async "Back from another page"(pitch) {
     await goElsewhere();
     await go(-1);
@@ -121,17 +72,16 @@ const ways = {
     await reload();
     await expectWork(pitchOfE(link), "G");
   },
-};
+});
 
-for (const [way, leave] of Object.entries(ways)) {
-  test(`straight after a run of presses, her work is right through ${way}`, async () => {
-    Object.assign(network, { delay: 0, meanwhile: null });
-    const equal = "?tuning=0.0.0.0.0.0.0.0.0.0.0.0";
-    await goElsewhere();
-    await load(equal + piece("C"));
-    await load(equal + piece("G"));
-    network.delay = 600;
-    await inPage(lowerE, 60);
-    await leave(-60);
-  });
-}
+test("a link to the present address is no reload, and opens as it's written", async () => {
+  await load(vallottiLink);
+  const vallotti = await plates();
+  await focusE();
+  Object.assign(network, { delay: 100, meanwhile: pressShiftLeft });
+  await load(vallottiLink);
+  assert.equal(await plates(), vallotti);
+  network.meanwhile = null;
+  await reload();
+  assert.equal(await plates(), vallotti);
+});

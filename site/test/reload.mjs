@@ -1,18 +1,16 @@
 #!/usr/bin/env node
-// Reloads while the page is slow to arrive. In the page tests, it arrives at once.
+// Reloads while the page is slow to arrive. In the page tests, it arrives at once. Back, Forward
+// and links, even to the present address, belong in leaving.mjs.
 // To run it alone: stet build && SITE=site/tmp/site site/test/reload.mjs
 import assert from "node:assert/strict";
-import { after, beforeEach, test } from "node:test";
+import { test } from "node:test";
 import { setTimeout as sleep } from "node:timers/promises";
-import { openVisitor, vallottiLink } from "./visitor.mjs";
+import {
+  equalLink, expectWork, focusE, pressShiftLeft, pressWhileLoading, testAfterRunOfPresses, visitor,
+} from "./hurry.mjs";
+import { vallottiLink } from "./visitor.mjs";
 
-const {
-  network, inPage, load, reload, close, text, plates, becomes, pointOn, click, clickAt,
-  press,
-} = await openVisitor(process.env.SITE);
-after(close);
-const pressShiftLeft = () => press("ArrowLeft", { shift: true });
-beforeEach(() => Object.assign(network, { delay: 0, meanwhile: null }));
+const { network, inPage, load, reload, text, plates, becomes, pointOn, click, clickAt } = visitor;
 
 for (const [delay, pause] of [[400, 0], [400, 100], [400, 250], [1500, 100]]) {
   test(`four turns survive a reload that comes after ${pause} ms and takes ${delay}`, async () => {
@@ -41,9 +39,9 @@ test("a new lock survives a slow reload", async () => {
 });
 
 test("300 presses of an arrow key survive a slow reload", async () => {
-  await load("?tuning=0.0.0.0.0.0.0.0.0.0.0.0");
+  await load(equalLink);
   network.delay = 400;
-  await inPage(() => document.querySelector("[aria-label='Pitch of E']").focus());
+  await focusE();
   for (let presses = 0; presses < 300; presses++) await Promise.all([pressShiftLeft(), sleep(33)]);
   const expected = "−60 −60 −60 −360 +240" + " −60".repeat(7);
   await becomes(plates, expected);
@@ -66,14 +64,15 @@ test("what she does while a reload is on its way survives it, even a change undo
   assert.equal(await text(".story"), "Vallotti, turned 1 seat clockwise.");
 });
 
-test("a link to the present address is no reload, and opens as it's written", async () => {
-  await load(vallottiLink);
-  const vallotti = await plates();
-  await inPage(() => document.querySelector("[aria-label='Pitch of E']").focus());
-  Object.assign(network, { delay: 100, meanwhile: pressShiftLeft });
-  await load(vallottiLink);
-  assert.equal(await plates(), vallotti);
-  network.meanwhile = null;
-  await reload();
-  assert.equal(await plates(), vallotti);
+testAfterRunOfPresses({
+  async "a reload"(pitch) {
+    await reload();
+    await expectWork(pitch, "G");
+  },
+
+  async "a reload that she plays on through"(pitch) {
+    pressWhileLoading();
+    await reload();
+    await expectWork(pitch - 3, "G");
+  },
 });
