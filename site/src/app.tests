@@ -1,5 +1,5 @@
-import test_tabs { css, open_tab }
-import ./helpers { SilentStrings, meantone, plates, wolf_report }
+import test_tabs { css, open_tab, role }
+import ./helpers { SilentStrings, equal, meantone, plates, score, wolf_report }
 
 with test_tabs
 
@@ -10,6 +10,19 @@ test "the page opens in meantone, with the wolf in its usual seat" {
   expect tab.texts(css(".total")) == ["−720"]
   expect wolf_report(tab) == "The wolf sits at G♯–E♭."
   expect tab.has_text(css(".wolf-report"), "That fifth is 1095 units wide, or 35.7 cents.")
+}
+
+test "the example in README.md runs as it's shown" {
+  tab = open_tab("/")
+  tab.click("G♯ major")
+  expect score(tab) == "968"
+  tab.click("Favor my chords")
+  expect tab.is_visible("The error score fell from 968 to 0.")
+  expect tab.texts(css(".plate text"))[8] == "0" and wolf_report(tab) == "The wolf is asleep."
+  tab.click("Round the table")
+  expect tab.has_text(role(:dialog), "would rise from 0 to 369.")
+  tab.click("Round it anyway")
+  expect plates(tab) == equal
 }
 
 test "a well temperament puts the wolf to sleep" {
